@@ -1,0 +1,68 @@
+// How a run is judged.
+import ./units { Temperature, degree, steps_per_second }
+
+pub const target = 38 * degree
+pub const band_low = target - degree
+pub const band_high = target + degree
+
+// A swinging temperature may be passing through the band just as the chart ends. So a run has to
+// spend at least this many steps there before it's called settled.
+pub const shortest_stay = 10 * steps_per_second
+
+pub type Verdict =
+  // In the band from this step to the end.
+  | settled(step: Int)
+  // The same, but too near the end to mean anything.
+  | too_late(step: Int)
+  // Outside the band at the end.
+  | unsettled
+
+pub fn is_in_band(reading: Temperature) -> Bool {
+  claim result == (37 * degree <= reading <= 39 * degree)
+
+  band_low <= reading <= band_high
+}
+
+spec fn stays_from(readings: [Temperature], first: Int) -> Bool {
+  0 <= first < readings.size and every step in first..readings.size { is_in_band(readings[step]) }
+}
+
+pub fn judge(readings: [Temperature]) -> Verdict {
+  // A run is called settled only if it stays in the band from then on, and no earlier step would
+  // do.
+  claim if result is :settled(step) {
+    stays_from(readings, step) and not stays_from(readings, step - 1)
+  }
+
+  // Every run that's in the band for its last ten seconds gets the credit, and no other does.
+  claim (result is :settled(_)) == stays_from(readings, readings.size - 1 - 10 * steps_per_second)
+  claim if result is :too_late(step) {
+    stays_from(readings, step) and not stays_from(readings, step - 1)
+  }
+
+  claim (result is :unsettled) == not stays_from(readings, readings.size - 1)
+
+  entered = (readings.find_last_where(reading => not is_in_band(reading)) else -1) + 1
+  if entered == readings.size { return :unsettled }
+  if readings.size - 1 - entered < shortest_stay { :too_late(entered) } else { :settled(entered) }
+}
+
+// How far the hottest reading is above the target, or 0 if none is.
+pub fn overshoot(readings: [Temperature]) -> Int {
+  claim result >= 0 and every reading in readings { reading <= target + result }
+  claim result == 0 or readings.has(target + result)
+
+  max((readings.max() else target) - target, 0)
+}
+
+// A reading in tenths of a degree, as the page prints it. Plain rounding would print 39.04 as 39.0,
+// which looks inside the band, so a reading that's just outside is rounded away from the band.
+pub fn in_tenths(reading: Temperature) -> Int {
+  claim (370 <= result <= 390) == is_in_band(reading)
+  claim (result * degree / 10 - reading).abs() < degree / 10
+
+  nearest = (reading * 10 + degree / 2) / degree
+  if reading > band_high { return max(nearest, band_high * 10 / degree + 1) }
+  if reading < band_low { return min(nearest, band_low * 10 / degree - 1) }
+  nearest
+}
