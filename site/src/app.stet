@@ -1,5 +1,3 @@
-import ./run
-
 view Page() {
   <main class="flow">
     <h1>"Steering with a Delay"</h1>

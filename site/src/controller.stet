@@ -1,0 +1,87 @@
+// The automatic controller, which asks the valve for the sum of three terms.
+import ./rig { Rig }
+import ./run { Run }
+import ./units { Opening, Temperature, degree, last_step, percent, steps_per_second }
+import ./verdict { target }
+
+// A gain is counted in hundredths, so 250 is a gain of 2.5.
+pub const unit_gain = 100
+pub type Gain = Int where 0 <= it <= 12 * unit_gain
+
+// Each gain is the percent of opening that's asked for, for each of these.
+pub data Tuning {
+  // A degree that the sensor is below the target.
+  present: Gain = 0,
+  // A degree that it has been below the target for a second.
+  accumulated: Gain = 0,
+  // A degree a second at which it's falling.
+  rate: Gain = 0,
+  // The most that the accumulated term may ask for, either way.
+  cap: Opening? = none,
+}
+
+// What each term asks for at one step, in the units of an Opening. Any of them may be negative.
+pub data Terms { present: Int = 0, accumulated: Int = 0, rate: Int = 0 }
+
+pub fn Terms.sum(self) -> Int { @present + @accumulated + @rate }
+
+// Dividing a gain times a temperature by this gives an opening.
+const per_opening = unit_gain * degree / percent
+
+// The accumulated term is kept in finer units than an opening, so that a small error still adds up.
+const stored_per_opening = per_opening * steps_per_second
+
+// The cap limits what's stored, and not just what's asked for, or there would be as much to unwind.
+fn Tuning.accumulate(self, stored: Int, reading: Temperature) -> Int {
+  total = stored + @accumulated * (target - reading)
+  cap = @cap else return total
+  total.clamp(-cap * stored_per_opening, cap * stored_per_opening)
+}
+
+fn Tuning.terms(self, previous: Temperature, reading: Temperature, stored: Int) -> Terms {
+  // The present term pushes toward the target, and the rate term leans against any movement.
+  claim if reading <= target { result.present >= 0 } else { result.present <= 0 }
+  claim if reading <= previous { result.rate >= 0 } else { result.rate <= 0 }
+
+  Terms {
+    present: @present * (target - reading) / per_opening,
+    accumulated: stored / stored_per_opening,
+    rate: @rate * (previous - reading) * steps_per_second / per_opening,
+  }
+}
+
+// A whole run under a controller, with what its terms asked for at each step.
+pub data Steered { run: Run, terms: List<Terms> }
+
+pub fn steer(rig: Rig, tuning: Tuning) -> Steered {
+  claim result.run.rig == rig and result.run.size() == result.terms.size == last_step + 1
+  claim follows_terms(result.run, result.terms)
+  claim keeps_cap(tuning, result.terms)
+
+  var run = Run(rig), history = List<Terms>(), stored = 0
+  while not run.is_over() {
+    invariant run.rig == rig and run.size() == history.size
+    invariant follows_terms(run, history) and keeps_cap(tuning, history)
+
+    reading = run.next_reading()
+    stored = tuning.accumulate(stored, reading)
+    terms = tuning.terms(run.reading(run.size() - 1), reading, stored)
+    run.advance(terms.sum())
+    history.push(terms)
+  }
+
+  Steered { run, terms: history }
+}
+
+// Nothing but the three terms moves the valve.
+spec fn follows_terms(run: Run, history: [Terms]) -> Bool {
+  every step, terms in history {
+    run.opening(step) == run.rig.valve.follow(run.opening(step - 1), terms.sum())
+  }
+}
+
+spec fn keeps_cap(tuning: Tuning, history: [Terms]) -> Bool {
+  if tuning.cap is some(cap) {
+    every terms in history { -cap <= terms.accumulated <= cap }
+  }
+}

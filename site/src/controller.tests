@@ -1,0 +1,70 @@
+import ./valve { Valve }
+import ./verdict { judge }
+
+test "the first step asks for each gain times the 23 degrees that are missing" {
+  steered = steer(Rig {}, Tuning { present: 200, accumulated: 50, rate: 300 })
+  expect steered.terms[0] == Terms { present: 4600, accumulated: 115, rate: 0 }
+  expect steered.run.openings[0] == 4715
+}
+
+test "the rate term is silent until the water arrives" {
+  steered = steer(Rig {}, Tuning { present: 200, rate: 300 })
+  expect steered.terms[29].rate == 0
+
+  // Water at 38 degrees warms the sensor by 23/6 of a degree a second, and 3 times that is 11.5.
+  expect steered.terms[30].rate / 10 == -114
+}
+
+test "a capped term starts to unwind as soon as the water is too hot" {
+  rig = Rig { valve: Valve { stroke: 200 } }
+  steered = steer(rig, Tuning { present: 300, accumulated: 40, cap: 50 * percent })
+  crossing =
+    steered.run.readings.find_where(reading => reading > target) else panic("it overshoots")
+  expect steered.terms[crossing - 1].accumulated == 50 * percent
+  expect steered.terms[crossing].accumulated < 50 * percent
+}
+
+test "no tuning of the present term alone settles, at any length of pipe" {
+  for delay in 10..=80 by 10 {
+    for present in 0..=1000 by 50 {
+      expect judge(steer(Rig { delay }, Tuning { present }).run.readings) is not :settled(_)
+    }
+  }
+}
+
+// The textbook's loop, in floats and plain units, with a real queue for a pipe. At each step it's
+// given the real run's opening to send down the pipe, since an unstable loop would otherwise blow
+// the rounding up.
+fn expect_textbook(rig: Rig, tuning: Tuning) {
+  run = steer(rig, tuning).run
+  var pipe = List.filled(rig.delay, 15.0), sensor = 15.0, integral = 0.0, valve = 0.0
+  for step in 0..=600 {
+    slope = (pipe.remove(0) - sensor) / 6.0
+    sensor += slope * 0.1
+    integral += F64(tuning.accumulated) / 100.0 * (38.0 - sensor) * 0.1
+    if tuning.cap is some(cap) {
+      integral = integral.clamp(F64(-cap) / 100.0, F64(cap) / 100.0)
+    }
+
+    asked = (F64(tuning.present) * (38.0 - sensor) - F64(tuning.rate) * slope) / 100.0 + integral
+    reach = if rig.valve.stroke == 0 { 100.0 } else { 100.0 / F64(rig.valve.stroke) }
+    expected = asked.clamp(valve - reach, valve + reach).clamp(0.0, F64(rig.valve.widest) / 100.0)
+
+    valve = F64(run.openings[step]) / 100.0
+    expect (F64(run.readings[step]) / 100_000.0 - sensor).abs() < 0.001
+
+    // The sensor rounds down by up to 0.0006 degrees, and the accumulated term adds that up.
+    expect (valve - expected).abs() < 0.05 + 0.0006 * F64(tuning.accumulated) / 100.0 * 60.0
+    hot = if rig.boiler_sags and step >= 250 { 55.0 } else { 65.0 }
+    pipe.push(15.0 + (hot - 15.0) * valve / 100.0)
+  }
+}
+
+test "every step agrees with the textbook's loop" (rig: Rig, tuning: Tuning) {
+  expect_textbook(rig, tuning)
+}
+
+test "so does a run that meets both limits, the cap and the sag" {
+  rig = Rig { delay: 45, valve: Valve { widest: 70 * percent, stroke: 150 }, boiler_sags: true }
+  expect_textbook(rig, Tuning { present: 300, accumulated: 40, rate: 250, cap: 60 * percent })
+}
