@@ -1,5 +1,15 @@
+import ./hand { HandFigure }
+
 view Page() {
-  <main class="flow">
-    <h1>"Steering with a Delay"</h1>
+  <main>
+    <header>
+      <h1>"Steering with a Delay"</h1>
+      <p>
+        "This shower is three seconds from its valve. Bring it to "
+        <strong class="target">"38°C, give or take a degree"</strong>
+        ", and hold it there. How hard can that be?"
+      </p>
+    </header>
+    <HandFigure/>
   </main>
 }

@@ -1,0 +1,43 @@
+.chart, .time-axis { margin-inline: var(--gutter) 0.75rem; }
+.chart { font-size: 0.75rem; color: var(--muted-foreground); }
+
+.title { display: flex; flex-wrap: wrap; gap: 0 0.9rem; margin: 0.6rem 0 0.3rem; }
+.title strong { margin-inline-end: auto; color: var(--foreground); font-weight: 600; }
+
+.plot { position: relative; height: var(--plot-height, 11.5rem); user-select: none; }
+svg { display: block; width: 100%; height: 100%; border-radius: 4px; background: var(--plot); }
+path, line { fill: none; vector-effect: non-scaling-stroke; stroke-linejoin: round; }
+
+.rule { stroke: var(--border); }
+.target { fill: var(--target); opacity: 0.28; }
+.reading { stroke: var(--foreground); stroke-width: 2.25; }
+
+.tick { position: absolute; right: calc(100% + 0.4rem); translate: 0 -50%; }
+.on-target { color: var(--target); font-weight: 700; }
+
+.settled {
+  position: absolute;
+  right: 0;
+  margin-top: 0.3rem;
+  padding-inline-start: 0.3rem;
+  border: solid var(--target);
+  border-width: 2px 0 0 2px;
+  color: var(--target);
+  font-weight: 600;
+}
+
+.cursor { position: absolute; inset-block: 0; width: 1px; background: var(--muted-foreground); }
+
+.dot {
+  position: absolute;
+  left: 50%;
+  width: 11px;
+  height: 11px;
+  translate: -50% -50%;
+  border: 2px solid var(--card);
+  border-radius: 50%;
+  background: var(--foreground);
+}
+
+.time-axis { position: relative; height: 1.4rem; font-size: 0.75rem; color: var(--muted-foreground); }
+.time-axis span { position: absolute; top: 0.2rem; translate: -50% 0; white-space: nowrap; }

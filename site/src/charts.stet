@@ -1,0 +1,67 @@
+// The charts of a run. Their lines are in an SVG that stretches to fit, and their labels are HTML,
+// so that text keeps its size on any screen.
+import ./plot { Scale, across, hundredths }
+import ./run { Run }
+import ./units { last_step, steps_per_second }
+import ./verdict { band_high, band_low, judge, target }
+
+// `ceiling` is the chart's top in degrees, which is raised if the run goes higher.
+pub view TemperatureChart(run: Run, now: Int, ceiling: Int) {
+  live values = run.readings.map(hundredths)
+  live scale = Scale { low: 1300, high: max(ceiling * 100, (@values.max() else 0) + 100) }
+  live ticks = [20, 30, 50, 60].filter(tick => tick * 100 < @scale.high)
+
+  <div class="chart temperature">
+    <p class="title"><strong>"Temperature at the sensor"</strong></p>
+    <div class="plot">
+      <svg
+        viewBox={@scale.view_box()}
+        preserveAspectRatio="none"
+        role="img"
+        aria-label="Temperature over the minute"
+      >
+        for tick in @ticks { <Rule value={tick * 100}/> }
+        <rect
+          class="target"
+          x="0"
+          y={-hundredths(band_high)}
+          width={last_step}
+          height={hundredths(band_high) - hundredths(band_low)}
+        />
+        <path class="reading" d={plot.line(@values)}/>
+      </svg>
+      for tick in @ticks {
+        <span class="tick" style.top="{@scale.down(tick * 100)}%">"{tick}°"</span>
+      }
+      <span class="tick on-target" style.top="{@scale.down(hundredths(target))}%">"38°"</span>
+      if run.is_over() and judge(run.readings) is :settled(step) {
+        <span
+          class="settled"
+          style.left="{across(step)}%"
+          style.top="{@scale.down(hundredths(band_low))}%"
+        >
+          "settled"
+        </span>
+      }
+      <Cursor now={now} down={@scale.down(hundredths(run.reading(now)))}/>
+    </div>
+  </div>
+}
+
+view Rule(value: Int) {
+  <line class="rule" x1="0" x2={last_step} y1={-value} y2={-value}/>
+}
+
+view Cursor(now: Int, down: F64) {
+  <span class="cursor" style.left="{across(max(now, 0))}%">
+    <span class="dot" style.top="{down}%"></span>
+  </span>
+}
+
+pub view TimeAxis() {
+  <div class="time-axis" aria-hidden="true">
+    for second in 0..=(last_step / steps_per_second) by 10 {
+      <span style.left="{across(second * steps_per_second)}%">"{second} s"</span>
+    }
+  </div>
+}

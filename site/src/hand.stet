@@ -1,0 +1,138 @@
+// The first figure, in which the reader works the valve herself, in real time.
+import icons { Icon }
+import ./charts { TemperatureChart, TimeAxis }
+import ./outcome { Outcome }
+import ./rig { Delay, Rig }
+import ./run { Run }
+import ./summary { Summary, summarize }
+import ./units { percent, steps_per_second }
+import ./words
+
+const step_ms = 1000.0 / F64(steps_per_second)
+
+// A hidden tab gets no frames, so a long gap between two counts as only this much.
+const longest_frame_ms = 250.0
+
+const pipe_choices: List<Delay> = [5, 30, 70]
+
+var run = Run(Rig {})
+
+// Where the reader is holding the valve, in percent.
+var handle = 0
+var is_flowing = false
+
+live has_begun = @is_flowing or @run.size() > 0
+
+// Before the first step this is -1, where a run is cold and its valve is shut.
+live now = @run.size() - 1
+
+task flow {
+  run while @is_flowing
+
+  var last_frame = await Window.next_frame(), owed_ms = 0.0
+  while not @run.is_over() {
+    frame = await Window.next_frame()
+    owed_ms += min(frame - last_frame, longest_frame_ms)
+    last_frame = frame
+    while owed_ms >= step_ms and not @run.is_over() {
+      @run.advance(@handle * percent)
+      owed_ms -= step_ms
+    }
+  }
+
+  @is_flowing = false
+}
+
+fn turn_valve(opening: Int) {
+  @handle = opening
+  @is_flowing = not @run.is_over()
+}
+
+// Plays out the rest of the minute at once, with the valve left where it is.
+fn let_go() {
+  while not @run.is_over() { @run.advance(@handle * percent) }
+  @is_flowing = false
+}
+
+fn start_over(delay: Delay) {
+  @run = Run(Rig { delay })
+  @handle = 0
+  @is_flowing = false
+}
+
+pub view HandFigure() {
+  invitation = Summary {
+    tone: :neutral,
+    headline: "Open the valve",
+    detail: "The minute starts when you move it. Get into the green band, and stay there.",
+  }
+
+  <figure id="hand" class="bench" aria-label="Work the valve by hand">
+    <div class="controls">
+      <Outcome summary={if @has_begun { summarize(@run) } else { invitation }}/>
+      <label class="knob handle" class.waiting={not @has_begun}>
+        <span>"Hot water valve"</span>
+        <span class="setting">"{@handle}% open"</span>
+        <input
+          type="range"
+          aria-label="Hot water valve"
+          min="0"
+          max="100"
+          disabled={@run.is_over()}
+          value={@handle}
+          on.input={turn_valve(value)}
+        />
+      </label>
+      <Buttons/>
+      <PipeChoice/>
+    </div>
+    <div class="display">
+      <TemperatureChart run={@run} now={@now} ceiling={56}/>
+      <TimeAxis/>
+    </div>
+  </figure>
+}
+
+view Buttons() {
+  live is_under_way = @has_begun and not @run.is_over()
+
+  <div class="buttons">
+    <button class="small" disabled={not @is_under_way} on.click={@is_flowing = not @is_flowing}>
+      if @is_under_way and not @is_flowing {
+        <Icon name={icons.play}/>
+        "Resume"
+      } else {
+        <Icon name={icons.pause}/>
+        "Pause"
+      }
+    </button>
+    <button class="small" disabled={not @is_under_way} on.click={let_go()}>
+      <Icon name={icons.fast_forward}/>
+      "Let go and skip ahead"
+    </button>
+    <button
+      class="small"
+      class.primary={@run.is_over()}
+      disabled={not @has_begun}
+      on.click={start_over(@run.rig.delay)}
+    >
+      <Icon name={icons.rotate_ccw}/>
+      "Start over"
+    </button>
+  </div>
+}
+
+view PipeChoice() {
+  <div class="choices" role="group" aria-label="Start over with another pipe">
+    <span class="eyebrow">"Start over with another pipe"</span>
+    for delay in pipe_choices {
+      <button
+        class="small"
+        aria-pressed={delay == @run.rig.delay}
+        on.click={if delay != @run.rig.delay { start_over(delay) }}
+      >
+        {words.seconds(delay)}
+      </button>
+    }
+  </div>
+}

@@ -1,0 +1,83 @@
+import test_tabs { css, open_tab, wait }
+import ./helpers { drawn, outcome }
+
+with test_tabs
+
+test "nothing happens until the valve is moved" {
+  tab = open_tab("/")
+  wait(5s)
+  expect outcome(tab, "hand")[0] == "Open the valve"
+  expect drawn(tab, "#hand .reading") == []
+  expect tab.is_disabled("Pause") and tab.is_disabled("Let go and skip ahead")
+}
+
+test "the line stays flat for exactly the stated delay" {
+  (pipe, steps) = each(("0.5 s", 5), ("3.0 s", 30), ("7.0 s", 70))
+  tab = open_tab("/")
+  tab.click(pipe)
+  tab.type("Hot water valve", "100")
+  wait(8s)
+  expect drawn(tab, "#hand .reading").find_where(value => value != 1500) == steps
+}
+
+test "a run isn't called settled while it's still going" {
+  tab = open_tab("/")
+  tab.set_frame_rate(5)
+  tab.type("Hot water valve", "46")
+  wait(40s)
+  expect outcome(tab, "hand")[0] == "In the band"
+  expect not tab.is_visible(css("#hand .settled"))
+  wait(21s)
+
+  // The gap of 23 degrees is down to 1 after 187 steps of water, of which the first is step 30.
+  expect outcome(tab, "hand")
+    == ["Settled at 21.6 s", "It stays in the band from then on. No overshoot."]
+  expect tab.attribute(css("#hand .settled"), "style")?.contains("left: 36%") == true
+  expect drawn(tab, "#hand .reading").size == 601
+  expect tab.is_disabled("Hot water valve")
+}
+
+test "leaving the band late loses it" {
+  tab = open_tab("/")
+  tab.set_frame_rate(5)
+  tab.type("Hot water valve", "46")
+  wait(45s)
+  tab.type("Hot water valve", "60")
+  tab.click("Let go and skip ahead")
+  expect outcome(tab, "hand") == ["Not settled", "It ends 6.1° too hot. Overshoot: 6.1°."]
+}
+
+test "time stands still during a pause or in a hidden tab, and moving the valve resumes" {
+  tab = open_tab("/")
+  tab.type("Hot water valve", "80")
+  wait(2s)
+  tab.click("Pause")
+  steps = drawn(tab, "#hand .reading").size
+  expect 19 <= steps <= 20
+  wait(5s)
+  expect drawn(tab, "#hand .reading").size == steps and tab.is_visible("Resume")
+  tab.type("Hot water valve", "70")
+  tab.hide()
+  wait(30s)
+  tab.show()
+  wait(1s)
+  expect steps + 9 <= drawn(tab, "#hand .reading").size <= steps + 13
+}
+
+test "starting over, or changing the pipe, empties the run and shuts the valve" {
+  button = each("Start over", "7.0 s")
+  tab = open_tab("/")
+  tab.type("Hot water valve", "80")
+  wait(2s)
+  tab.click(button)
+  wait(2s)
+  expect drawn(tab, "#hand .reading") == [] and tab.value("Hot water valve") == "0"
+}
+
+test "choosing the same pipe again doesn't lose the run" {
+  tab = open_tab("/")
+  tab.type("Hot water valve", "80")
+  wait(2s)
+  tab.click("3.0 s")
+  expect outcome(tab, "hand") == ["Too cold", "The sensor reads 23.0° too cold."]
+}

@@ -1,0 +1,33 @@
+// The geometry of the charts. In a chart's SVG, x is the step, and y is minus the value in
+// hundredths of a degree or of a percent, so that larger values are higher.
+import ./units { Temperature, degree, last_step }
+
+// The values at the bottom and the top of a chart, in hundredths.
+pub data Scale { low: Int, high: Int }
+
+pub fn Scale.view_box(self) -> Text { "0 {-@high} {last_step} {@high - @low}" }
+
+// How far down the chart a value is, in percent.
+pub fn Scale.down(self, value: Int) -> F64 {
+  100.0 * F64(@high - value.clamp(@low, @high)) / F64(@high - @low)
+}
+
+// How far across the chart a step is, in percent.
+pub fn across(step: Int) -> F64 { 100.0 * F64(step) / F64(last_step) }
+
+pub fn hundredths(reading: Temperature) -> Int { reading * 100 / degree }
+
+// An SVG path through one value for each step.
+pub fn line(values: [Int]) -> Text {
+  var path = ""
+  for step, value in values {
+    path.add("{if step == 0 { "M" } else { "L" }}{step} {-value}")
+  }
+
+  path
+}
+
+expect line([]) == ""
+expect line([1500, 1620, -40]) == "M0 -1500L1 -1620L2 40"
+expect Scale { low: -50, high: 150 }.view_box() == "0 -150 600 200"
+expect Scale { low: -50, high: 150 }.down(100) == 25.0

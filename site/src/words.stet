@@ -1,0 +1,24 @@
+// How the page prints its quantities.
+import ./units { Temperature, percent, steps_per_second }
+import ./verdict { in_tenths, target }
+
+pub fn seconds(steps: Int) -> Text { "{(F64(steps) / F64(steps_per_second)).to_fixed(1)} s" }
+
+pub fn celsius(reading: Temperature) -> Text { "{tenths(in_tenths(reading))}°C" }
+
+// How far a reading is from the target, either way.
+pub fn off_target(reading: Temperature) -> Text {
+  "{tenths((in_tenths(reading) - in_tenths(target)).abs())}°"
+}
+
+pub fn percentage(opening: Int) -> Text {
+  whole = (opening.abs() + percent / 2) / percent
+  if opening < 0 and whole > 0 { "−{whole}%" } else { "{whole}%" }
+}
+
+fn tenths(count: Int) -> Text { "{count / 10}.{count % 10}" }
+
+expect seconds(0) == "0.0 s" and seconds(307) == "30.7 s"
+expect celsius(3_796_000) == "38.0°C" and celsius(3_902_000) == "39.1°C"
+expect off_target(2_654_000) == "11.5°" and off_target(3_902_000) == "1.1°"
+expect percentage(4650) == "47%" and percentage(-1149) == "−11%" and percentage(-49) == "0%"
