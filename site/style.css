@@ -14,7 +14,7 @@
   --gutter: 2.6rem;
 }
 
-body { background: var(--paper); }
+html, body { background: var(--paper); }
 main { max-width: 70rem; margin-inline: auto; padding: 0 1.25rem 5rem; }
 
 /* The essay. */

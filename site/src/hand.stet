@@ -2,6 +2,7 @@
 import icons { Icon }
 import ./charts { TemperatureChart, TimeAxis }
 import ./outcome { Outcome }
+import ./picture { RigPicture }
 import ./rig { Delay, Rig }
 import ./run { Run }
 import ./summary { Summary, summarize }
@@ -87,6 +88,7 @@ pub view HandFigure() {
       <PipeChoice/>
     </div>
     <div class="display">
+      <RigPicture run={@run} now={@now}/>
       <TemperatureChart run={@run} now={@now} ceiling={56}/>
       <TimeAxis/>
     </div>
