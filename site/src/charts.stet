@@ -2,7 +2,7 @@
 // so that text keeps its size on any screen.
 import ./plot { Scale, across, hundredths }
 import ./run { Run }
-import ./units { last_step, steps_per_second }
+import ./units { last_step, percent, steps_per_second }
 import ./verdict { band_high, band_low, judge, target }
 
 // `ceiling` is the chart's top in degrees, which is raised if the run goes higher.
@@ -44,6 +44,44 @@ pub view TemperatureChart(run: Run, now: Int, ceiling: Int) {
         </span>
       }
       <Cursor now={now} down={@scale.down(hundredths(run.reading(now)))}/>
+    </div>
+  </div>
+}
+
+const valve_ticks = [0, 50, 100]
+
+// The valve's opening, with `children` drawn behind it. The shaded stretch before the cursor is the
+// part whose water is still in the pipe.
+pub view ValveChart(run: Run, now: Int, scale: Scale, children: view()) {
+  live sent = max(now - run.rig.delay, 0)
+
+  <div class="chart valve">
+    <p class="title">
+      <strong>"Valve opening"</strong>
+      <span class="key in-pipe">"still in the pipe"</span>
+    </p>
+    <div class="plot">
+      <svg
+        viewBox={scale.view_box()}
+        preserveAspectRatio="none"
+        role="img"
+        aria-label="The valve's opening over the minute"
+      >
+        for tick in valve_ticks { <Rule value={tick * percent}/> }
+        <rect
+          class="in-pipe"
+          x={@sent}
+          y={-scale.high}
+          width={max(now, 0) - @sent}
+          height={scale.high - scale.low}
+        />
+        children()
+        <path class="opening" d={plot.line(run.openings.map(opening => Int(opening)))}/>
+      </svg>
+      for tick in valve_ticks {
+        <span class="tick" style.top="{scale.down(tick * percent)}%">"{tick}%"</span>
+      }
+      <Cursor now={now} down={scale.down(run.opening(now))}/>
     </div>
   </div>
 }

@@ -1,7 +1,10 @@
+.bench { --valve-height: 6rem; }
+
 .handle { font-size: 1rem; }
 
 .handle input {
   height: 2.25rem;
+  overflow: visible;
   appearance: none;
   border-radius: 2rem;
   background: linear-gradient(to right in oklab, #2b7bdc, #c9bfd0, #e2432a);
@@ -19,6 +22,7 @@
   border: 3px solid #26221e;
   border-radius: 50%;
   background: white;
+  box-shadow: none;
 }
 
 .handle input::-moz-range-thumb {

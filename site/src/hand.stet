@@ -1,8 +1,9 @@
 // The first figure, in which the reader works the valve herself, in real time.
 import icons { Icon }
-import ./charts { TemperatureChart, TimeAxis }
+import ./charts { TemperatureChart, TimeAxis, ValveChart }
 import ./outcome { Outcome }
 import ./picture { RigPicture }
+import ./plot { Scale }
 import ./rig { Delay, Rig }
 import ./run { Run }
 import ./summary { Summary, summarize }
@@ -90,6 +91,11 @@ pub view HandFigure() {
     <div class="display">
       <RigPicture run={@run} now={@now}/>
       <TemperatureChart run={@run} now={@now} ceiling={56}/>
+      <ValveChart
+        run={@run}
+        now={@now}
+        scale={Scale { low: -8 * percent, high: 108 * percent }}
+      ></ValveChart>
       <TimeAxis/>
     </div>
   </figure>

@@ -81,3 +81,15 @@ test "choosing the same pipe again doesn't lose the run" {
   tab.click("3.0 s")
   expect outcome(tab, "hand") == ["Too cold", "The sensor reads 23.0° too cold."]
 }
+
+test "the valve's chart shows each move, and shades the last three seconds" {
+  tab = open_tab("/")
+  tab.type("Hot water valve", "80")
+  wait(2s)
+  moved = drawn(tab, "#hand .opening").size
+  tab.type("Hot water valve", "25")
+  tab.click("Let go and skip ahead")
+  expect drawn(tab, "#hand .opening") == List.filled(moved, 8000) + List.filled(601 - moved, 2500)
+  expect tab.attribute(css("#hand rect.in-pipe"), "x") == "570"
+  expect tab.attribute(css("#hand rect.in-pipe"), "width") == "30"
+}

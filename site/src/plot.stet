@@ -27,6 +27,14 @@ pub fn line(values: [Int]) -> Text {
   path
 }
 
+// An SVG path around the space between two lines.
+pub fn area(one: [Int], other: [Int]) -> Text {
+  var path = line(one)
+  for step, value in reverse other { path.add("L{step} {-value}") }
+
+  path + "Z"
+}
+
 expect line([]) == ""
 expect line([1500, 1620, -40]) == "M0 -1500L1 -1620L2 40"
 expect Scale { low: -50, high: 150 }.view_box() == "0 -150 600 200"

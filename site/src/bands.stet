@@ -1,0 +1,60 @@
+// How the three terms are stacked as bands. Those that open the valve pile up from zero, and those
+// that close it hang below.
+import ./controller { Terms }
+import ./plot
+
+// The accumulated term is nearest to zero, so that its cap is a level line.
+pub type Term = accumulated | present | rate
+
+pub fn Term.of(self, terms: Terms) -> Int {
+  match self {
+    :accumulated => terms.accumulated
+    :present => terms.present
+    :rate => terms.rate
+  }
+}
+
+pub type Side = opening | closing
+
+fn Side.part(self, value: Int) -> Int {
+  if self == :opening { max(value, 0) } else { min(value, 0) }
+}
+
+// A band's two edges at one step. The inner one is nearer to zero.
+data Edges { inner: Int, outer: Int }
+
+fn edges(terms: Terms, term: Term, side: Side) -> Edges {
+  inner = match term {
+    :accumulated => 0
+    :present => side.part(terms.accumulated)
+    :rate => side.part(terms.accumulated) + side.part(terms.present)
+  }
+
+  Edges { inner, outer: inner + side.part(term.of(terms)) }
+}
+
+// A band is as thick as its term, and the top of the stack, less its depth below zero, is what the
+// valve is asked for.
+pub proof fn bands_add_up(terms: Terms, term: Term) {
+  spec above = edges(terms, term, :opening)
+  spec below = edges(terms, term, :closing)
+  claim above.outer - above.inner == max(term.of(terms), 0)
+  claim below.outer - below.inner == min(term.of(terms), 0)
+  claim edges(terms, :rate, :opening).outer + edges(terms, :rate, :closing).outer == terms.sum()
+}
+
+// The outline of a term's band on one side of zero.
+pub fn outline(history: [Terms], term: Term, side: Side) -> Text {
+  band = history.map(terms => edges(terms, term, side))
+  plot.area(band.map(it => it.outer), band.map(it => it.inner))
+}
+
+test "a term that changes sign moves to the other stack" {
+  history = [
+    Terms { accumulated: 40, present: 9, rate: -2 },
+    Terms { accumulated: 41, present: -5, rate: -3 },
+  ]
+  expect outline(history, :present, :opening) == "M0 -49L1 -41L1 -41L0 -40Z"
+  expect outline(history, :present, :closing) == "M0 0L1 5L1 0L0 0Z"
+  expect outline(history, :rate, :closing) == "M0 2L1 8L1 5L0 0Z"
+}
