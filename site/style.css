@@ -22,7 +22,19 @@ main { max-width: 70rem; margin-inline: auto; padding: 0 1.25rem 5rem; }
 main > header { padding-block: 2rem 0.25rem; text-align: center; }
 h1 { margin: 0; font-size: clamp(2rem, 6vw, 3.4rem); line-height: 1.1; letter-spacing: -0.02em; }
 main > header p { max-width: 38rem; margin: 0.6rem auto 0; font: 1.2rem/1.45 var(--font-serif); }
+
+.prose { max-width: 40rem; margin-inline: auto; font: 1.18rem/1.58 var(--font-serif); }
+section.prose { margin-top: 4rem; }
+.prose h2 { margin: 0.2rem 0 0.9rem; font-size: clamp(1.5rem, 4vw, 2rem); line-height: 1.15; }
+.prose p:not(.eyebrow) { margin-block: 0.9rem; }
+.prose strong { color: var(--term-text, inherit); }
 strong.target { color: var(--target); }
+
+/* Each term has one color, in the words, on its slider and in its band. */
+
+.present { --term: #f0a020; --term-text: light-dark(#9c5a00, #f5b54d); }
+.accumulated { --term: #8a68e0; --term-text: light-dark(#6540c4, #b9a2f7); }
+.rate { --term: #12aec4; --term-text: light-dark(#087283, #4fd2e4); }
 
 /* A figure has its controls beside its display, or below it on a narrow screen. */
 
@@ -40,8 +52,8 @@ strong.target { color: var(--target); }
 .controls { display: flex; flex-direction: column; gap: 1rem; padding: 1.1rem; border-inline-end: 1px solid var(--border); }
 .display { padding: 0.75rem 1rem; }
 
-.knob { display: grid; grid-template-columns: 1fr auto; gap: 0.15rem 0.5rem; font-size: 0.9rem; }
-.knob input { grid-column: 1 / -1; width: 100%; }
+.knob { display: grid; grid-template-columns: 1fr auto; gap: 0.15rem 0.5rem; color: var(--term-text, inherit); font-size: 0.9rem; }
+.knob input { --primary: var(--term, var(--foreground)); grid-column: 1 / -1; width: 100%; accent-color: var(--primary); }
 .knob .setting { font-weight: 700; }
 
 .buttons, .choices { display: flex; flex-wrap: wrap; gap: 0.4rem; }

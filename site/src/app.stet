@@ -1,3 +1,4 @@
+import ./essay
 import ./hand { HandFigure }
 
 view Page() {
@@ -11,5 +12,7 @@ view Page() {
       </p>
     </header>
     <HandFigure/>
+    <essay.Delay/>
+    <essay.Present/>
   </main>
 }

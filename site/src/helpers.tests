@@ -12,3 +12,11 @@ pub fn drawn(tab: BrowserTab, selector: Str) -> List<Int> {
     path.replace("M", "").replace("Z", "").split('L').list().filter(point => not point.is_empty())
   points.map(point => -(point.cut(' ').1?.to_int() else panic("{point} isn't a point")))
 }
+
+pub fn choose(tab: BrowserTab, figure: Str, label: Str) {
+  tab.click(css("#{figure} button", text: label))
+}
+
+pub fn slide(tab: BrowserTab, figure: Str, label: Str, position: Int) {
+  tab.type(css("#{figure} input[aria-label='{label}']"), "{position}")
+}

@@ -1,0 +1,51 @@
+// The essay's words, with its figures between them.
+import ./figure { Figure }
+import ./lessons
+
+view Chapter(kicker: Str, title: Str, children: view()) {
+  <section class="prose">
+    <p class="eyebrow">{kicker}</p>
+    <h2>{title}</h2>
+    children()
+  </section>
+}
+
+pub view Delay() {
+  <Chapter kicker="The trouble" title="You are always answering old news">
+    <p>
+      "If you scalded yourself, you did what nearly everyone does. The water was cold, so you "
+      "opened the valve. It stayed cold, so you opened it more. By the time the sensor agreed that "
+      "you had done enough, three seconds of too much were already in the pipe, and nothing could "
+      "call them back."
+    </p>
+    <p>
+      "Engineers call this "<em>"dead time"</em>". It turns up wherever something has to travel: "
+      "along a conveyor, through a kiln, down a heating main. Here time moves in steps of a tenth "
+      "of a second, and the pipe holds thirty of them. The sensor, in its heavy shower head, then "
+      "takes some seconds more to warm through."
+    </p>
+    <p>
+      "We'll call a run "<strong class="target">"settled"</strong>" only if it gets into the green "
+      "band and stays there for the rest of the minute, with at least ten seconds to go. Now let's "
+      "build a machine that can do that, one idea at a time."
+    </p>
+  </Chapter>
+}
+
+pub view Present() {
+  <Chapter kicker="The first term" title="Answer the present error">
+    <p>
+      "The "<em>"error"</em>" is how far the sensor is below 38°C. The simplest controller opens "
+      "the valve in proportion to the "<strong class="present">"present error"</strong>". With a "
+      <em>"gain"</em>" of 2, it opens by 2% for each degree that's missing."
+    </p>
+    <p>"That leaves the water too cold, so do the obvious thing, and turn the gain up."</p>
+  </Chapter>
+  <Figure lesson={lessons.present}/>
+  <p class="prose">
+    "No gain works. Holding 38°C takes a valve that's 46% open, but at 38°C there is no error, and "
+    "this controller would shut it. It has to stay wrong to do anything at all. More gain shrinks "
+    "that gap, but each correction is three seconds stale when it lands. Push hard enough, and "
+    "every correction causes a miss as big as the one that it answered."
+  </p>
+}

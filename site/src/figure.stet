@@ -1,0 +1,80 @@
+// A figure in which a controller works the valve, and the reader adjusts the controller.
+import ./bands { Side, Term }
+import ./charts { TemperatureChart, TimeAxis, ValveChart }
+import ./controller { Terms, steer }
+import ./knobs { Knob, Settings }
+import ./lessons { Lesson }
+import ./outcome { Outcome }
+import ./picture { RigPicture }
+import ./plot { Scale }
+import ./summary { summarize }
+import ./units { percent, steps_per_second }
+
+// There's room beyond the valve's travel, to show a controller that asks for too much.
+const valve_scale = Scale { low: -45 * percent, high: 150 * percent }
+
+pub view Figure(lesson: Lesson) {
+  var settings = lesson.experiments[0].settings
+  var now = 8 * steps_per_second
+  live steered = steer(@settings.rig, @settings.tuning)
+
+  <figure id={lesson.id} class="bench" aria-label={lesson.title}>
+    <div class="controls">
+      <Outcome summary={summarize(@steered.run)}/>
+      <div class="knobs">
+        for knob in lesson.knobs { <Slider knob={knob} settings={edit @settings}/> }
+      </div>
+      <Experiments lesson={lesson} settings={edit @settings}/>
+    </div>
+    <div class="display">
+      <RigPicture run={@steered.run} now={@now}/>
+      <TemperatureChart run={@steered.run} now={@now} ceiling={lesson.ceiling}/>
+      <ValveChart run={@steered.run} now={@now} scale={valve_scale}>
+        for term in lesson.terms { <Band term={term} history={@steered.terms}/> }
+      </ValveChart>
+      <TimeAxis/>
+    </div>
+  </figure>
+}
+
+view Slider(knob: Knob, edit settings: Settings) {
+  <label class="knob {knob.name}">
+    <span>{knob.label}</span>
+    <span class="setting">{@settings.describe(knob)}</span>
+    <input
+      type="range"
+      aria-label={knob.label}
+      aria-valuetext={@settings.describe(knob)}
+      min={knob.low}
+      max={knob.high}
+      step={knob.step}
+      value={@settings.get(knob)}
+      on.input={@settings.set(knob, value)}
+    />
+  </label>
+}
+
+// An experiment's note shows only while the settings are its own, so that it's true of the charts.
+view Experiments(lesson: Lesson, edit settings: Settings) {
+  <div class="choices" role="group" aria-label="Experiments">
+    <span class="eyebrow">"Try these"</span>
+    for experiment in lesson.experiments key experiment.label {
+      <button
+        class="small"
+        aria-pressed={experiment.settings == @settings}
+        on.click={@settings = experiment.settings}
+      >
+        {experiment.label}
+      </button>
+    }
+  </div>
+  if lesson.experiments.first_where(it => it.settings == @settings) is some(chosen) {
+    <p class="note">{chosen.note}</p>
+  }
+}
+
+view Band(term: Term, history: List<Terms>) {
+  for side in Side.all {
+    <path class="band {term.name}" data-side={side.name} d={bands.outline(history, term, side)}/>
+  }
+}
