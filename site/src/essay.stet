@@ -39,7 +39,10 @@ pub view Present() {
       "the valve in proportion to the "<strong class="present">"present error"</strong>". With a "
       <em>"gain"</em>" of 2, it opens by 2% for each degree that's missing."
     </p>
-    <p>"That leaves the water too cold, so do the obvious thing, and turn the gain up."</p>
+    <p>
+      "The figure shows its whole minute at once. Point at the charts to see any moment, or press "
+      "play. The water ends up too cold, so do the obvious thing, and turn the gain up."
+    </p>
   </Chapter>
   <Figure lesson={lessons.present}/>
   <p class="prose">

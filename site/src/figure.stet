@@ -7,15 +7,17 @@ import ./lessons { Lesson }
 import ./outcome { Outcome }
 import ./picture { RigPicture }
 import ./plot { Scale }
+import ./replay { Replay }
 import ./summary { summarize }
-import ./units { percent, steps_per_second }
+import ./units { Step, percent, steps_per_second }
+import ./working { Working }
 
 // There's room beyond the valve's travel, to show a controller that asks for too much.
 const valve_scale = Scale { low: -45 * percent, high: 150 * percent }
 
 pub view Figure(lesson: Lesson) {
   var settings = lesson.experiments[0].settings
-  var now = 8 * steps_per_second
+  var now: Step = 8 * steps_per_second
   live steered = steer(@settings.rig, @settings.tuning)
 
   <figure id={lesson.id} class="bench" aria-label={lesson.title}>
@@ -28,11 +30,14 @@ pub view Figure(lesson: Lesson) {
     </div>
     <div class="display">
       <RigPicture run={@steered.run} now={@now}/>
-      <TemperatureChart run={@steered.run} now={@now} ceiling={lesson.ceiling}/>
-      <ValveChart run={@steered.run} now={@now} scale={valve_scale}>
-        for term in lesson.terms { <Band term={term} history={@steered.terms}/> }
-      </ValveChart>
-      <TimeAxis/>
+      <Replay now={edit @now}>
+        <TemperatureChart run={@steered.run} now={@now} ceiling={lesson.ceiling}/>
+        <ValveChart run={@steered.run} now={@now} scale={valve_scale}>
+          for term in lesson.terms { <Band term={term} history={@steered.terms}/> }
+        </ValveChart>
+        <TimeAxis/>
+      </Replay>
+      <Working steered={@steered} shown={lesson.terms} now={@now}/>
     </div>
   </figure>
 }

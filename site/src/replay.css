@@ -1,0 +1,10 @@
+.charts { position: relative; }
+
+/* This lies exactly over the plots. A finger can still scroll the page up and down through it. */
+.scrubber { position: absolute; inset: 0 0.75rem 0 var(--gutter); cursor: crosshair; touch-action: pan-y; }
+
+.transport { display: grid; grid-template-columns: var(--gutter) 1fr; align-items: center; margin-inline-end: 0.75rem; }
+.transport button { justify-self: start; }
+
+/* The slider overhangs by half a thumb, so that the thumb stays under the charts' cursor. */
+.transport input { --primary: var(--muted-foreground); width: calc(100% + 1rem); margin-inline: -0.5rem; }

@@ -1,0 +1,60 @@
+import test_tabs { BrowserTab, css, open_tab, wait }
+import ./helpers { choose, slide }
+
+with test_tabs
+
+const replay = "#present .transport button"
+
+fn step(tab: BrowserTab) -> Int {
+  tab.value(css("#present .transport input")).to_int() else panic("a slider holds a number")
+}
+
+test "the picture and the working follow the time slider" {
+  tab = open_tab("/")
+  choose(tab, "present", "Fierce")
+  slide(tab, "present", "Time", 10)
+  expect tab.texts(css("#present .working > span"))
+    == ["At 1.0 s", "present 184%", "but the valve is held to 100%"]
+  expect tab.texts(css("#present dd")) == ["100% open", "3.0 s = 30 steps", "15.0°C"]
+  choose(tab, "present", "Gentle")
+  slide(tab, "present", "Time", 600)
+  expect tab.texts(css("#present .working > span")) == ["At 60.0 s", "present 23%"]
+  expect tab.texts(css("#present dd")) == ["23% open", "3.0 s = 30 steps", "26.5°C"]
+}
+
+test "a replay starts from the beginning, runs at three times life speed, and stops at the end" {
+  tab = open_tab("/")
+  tab.set_frame_rate(10)
+  tab.click(css(replay))
+  wait(5s)
+  expect 144 <= step(tab) <= 150
+  wait(16s)
+  expect step(tab) == 600 and tab.name_of(css(replay)) == "Replay from the start"
+  tab.click(css(replay))
+  wait(1s)
+  expect 24 <= step(tab) <= 30
+}
+
+test "a replay goes on through a change of gain, and gives way to the time slider" {
+  tab = open_tab("/")
+  tab.click(css(replay))
+  choose(tab, "present", "Firm")
+  expect tab.name_of(css(replay)) == "Stop"
+  slide(tab, "present", "Time", 300)
+  wait(1s)
+  expect step(tab) == 300
+}
+
+test "pointing at the charts picks the moment, and a drag can't leave the minute" {
+  tab = open_tab("/")
+  scrubber = css("#present .scrubber")
+  box = tab.bounding_box(scrubber)
+  plot = tab.bounding_box(css("#present .temperature .plot"))
+  expect box.x == plot.x and box.width == plot.width
+  tab.point_at(scrubber, box.width / 4.0, 50.0)
+  expect 149 <= step(tab) <= 151
+  tab.pointer_down()
+  tab.point_at(scrubber, box.width + 40.0, 50.0)
+  tab.pointer_up()
+  expect step(tab) == 600
+}

@@ -1,0 +1,24 @@
+.working {
+  display: flex;
+  flex-wrap: wrap;
+  align-content: start;
+  align-items: baseline;
+  gap: 0.25rem 0.4rem;
+  margin: 0.4rem 0 0;
+  font-size: 0.85rem;
+}
+
+.moment { min-width: 4.2rem; color: var(--muted-foreground); }
+.held { color: var(--hot); }
+
+.term {
+  padding: 0.1rem 0.45rem;
+  border-inline-start: 0.45rem solid var(--term);
+  border-radius: 4px;
+  background: color-mix(in srgb, var(--term) 14%, transparent);
+}
+
+/* Room is kept for every line that it can need, so that the sliders below never jump. */
+@media (max-width: 54rem) {
+  .working { min-height: 3.2rem; font-size: 0.75rem; }
+}
