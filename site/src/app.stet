@@ -14,5 +14,7 @@ view Page() {
     <HandFigure/>
     <essay.Delay/>
     <essay.Present/>
+    <essay.Accumulated/>
+    <essay.Rate/>
   </main>
 }

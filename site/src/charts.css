@@ -11,11 +11,13 @@ path, line { fill: none; vector-effect: non-scaling-stroke; stroke-linejoin: rou
 .rule { stroke: var(--border); }
 .target { fill: var(--target); opacity: 0.28; }
 .reading, .opening { stroke: var(--foreground); stroke-width: 2.25; }
+path.compared { stroke: var(--muted-foreground); stroke-width: 1.5; stroke-dasharray: 4 4; }
 rect.in-pipe { fill: var(--foreground); opacity: 0.08; }
 
 .valve .plot { height: var(--valve-height, var(--plot-height, 11.5rem)); }
 
 .key::before { content: ""; display: inline-block; width: 1.1rem; margin-inline-end: 0.3rem; vertical-align: middle; }
+.key.compared::before { border-top: 2px dashed; }
 .key.in-pipe::before { height: 0.7rem; background: var(--foreground); opacity: 0.12; }
 
 .tick { position: absolute; right: calc(100% + 0.4rem); translate: 0 -50%; }

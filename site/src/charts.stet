@@ -2,17 +2,25 @@
 // so that text keeps its size on any screen.
 import ./plot { Scale, across, hundredths }
 import ./run { Run }
-import ./units { last_step, percent, steps_per_second }
+import ./units { Temperature, last_step, percent, steps_per_second }
 import ./verdict { band_high, band_low, judge, target }
 
+// Another run to compare with, which is drawn as a dashed line.
+pub data Ghost { label: Text, readings: List<Temperature> }
+
 // `ceiling` is the chart's top in degrees, which is raised if the run goes higher.
-pub view TemperatureChart(run: Run, now: Int, ceiling: Int) {
+pub view TemperatureChart(run: Run, now: Int, ceiling: Int, ghost: Ghost? = none) {
   live values = run.readings.map(hundredths)
-  live scale = Scale { low: 1300, high: max(ceiling * 100, (@values.max() else 0) + 100) }
+  live ghost_values = ghost?.readings.map(hundredths) else []
+  live highest = (@values + @ghost_values).max() else 0
+  live scale = Scale { low: 1300, high: max(ceiling * 100, @highest + 100) }
   live ticks = [20, 30, 50, 60].filter(tick => tick * 100 < @scale.high)
 
   <div class="chart temperature">
-    <p class="title"><strong>"Temperature at the sensor"</strong></p>
+    <p class="title">
+      <strong>"Temperature at the sensor"</strong>
+      if ghost is some(other) { <span class="key compared">{other.label}</span> }
+    </p>
     <div class="plot">
       <svg
         viewBox={@scale.view_box()}
@@ -28,6 +36,7 @@ pub view TemperatureChart(run: Run, now: Int, ceiling: Int) {
           width={last_step}
           height={hundredths(band_high) - hundredths(band_low)}
         />
+        if ghost is not none { <path class="compared" d={plot.line(@ghost_values)}/> }
         <path class="reading" d={plot.line(@values)}/>
       </svg>
       for tick in @ticks {

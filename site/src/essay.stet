@@ -52,3 +52,48 @@ pub view Present() {
     "every correction causes a miss as big as the one that it answered."
   </p>
 }
+
+pub view Accumulated() {
+  <Chapter kicker="The second term" title="Remember the error so far">
+    <p>
+      "You wouldn't stand under a cold shower forever. The longer it went on, the further you'd "
+      "turn the valve. So let the controller keep a running total, which grows for every moment "
+      "that the water is too cold, and shrinks for every moment that it's too hot."
+    </p>
+    <p>
+      "This "
+      <strong class="accumulated">"accumulated error"</strong>
+      " only stops changing when the "
+      "error is zero, so it can hold the valve open when nothing is wrong. The two terms are drawn "
+      "as stacked bands, and the valve follows their sum."
+    </p>
+  </Chapter>
+  <Figure lesson={lessons.accumulated}/>
+  <p class="prose">
+    "Nobody told the controller that the answer was 46%. It found that out. But notice that the "
+    "total climbs fastest in the first three seconds, when the valve is already open and the news "
+    "just hasn't arrived. Turn it up, and it makes the same mistake as an impatient hand."
+  </p>
+}
+
+pub view Rate() {
+  <Chapter kicker="The third term" title="See where it's heading">
+    <p>
+      "A driver brakes before the stop line, and not at it. If the temperature is racing upward, "
+      "it's time to ease off, even though the water is still too cold."
+    </p>
+    <p>
+      "The third term answers the error's "<strong class="rate">"rate of change"</strong>", and "
+      "leans against any movement. Here the first two gains are a little too eager. See if you can "
+      "brake the run into the band in under eight seconds."
+    </p>
+  </Chapter>
+  <Figure lesson={lessons.rate}/>
+  <p class="prose">
+    "That's the whole machine. The trade calls it "<em>"PID"</em>", for "
+    <strong class="present">"proportional"</strong>", "
+    <strong class="accumulated">"integral"</strong>" and "
+    <strong class="rate">"derivative"</strong>". Each term cures something, and too much of any "
+    "of them makes the water swing. The brake is no exception, since it's reading old news too."
+  </p>
+}

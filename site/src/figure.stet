@@ -1,7 +1,8 @@
 // A figure in which a controller works the valve, and the reader adjusts the controller.
 import ./bands { Side, Term }
-import ./charts { TemperatureChart, TimeAxis, ValveChart }
+import ./charts { Ghost, TemperatureChart, TimeAxis, ValveChart }
 import ./controller { Terms, steer }
+import ./formula { Formula }
 import ./knobs { Knob, Settings }
 import ./lessons { Lesson }
 import ./outcome { Outcome }
@@ -19,6 +20,7 @@ pub view Figure(lesson: Lesson) {
   var settings = lesson.experiments[0].settings
   var now: Step = 8 * steps_per_second
   live steered = steer(@settings.rig, @settings.tuning)
+  live ghost = baseline_run(lesson, @settings)
 
   <figure id={lesson.id} class="bench" aria-label={lesson.title}>
     <div class="controls">
@@ -27,11 +29,12 @@ pub view Figure(lesson: Lesson) {
         for knob in lesson.knobs { <Slider knob={knob} settings={edit @settings}/> }
       </div>
       <Experiments lesson={lesson} settings={edit @settings}/>
+      <Formula settings={@settings} shown={lesson.terms}/>
     </div>
     <div class="display">
       <RigPicture run={@steered.run} now={@now}/>
       <Replay now={edit @now}>
-        <TemperatureChart run={@steered.run} now={@now} ceiling={lesson.ceiling}/>
+        <TemperatureChart run={@steered.run} now={@now} ceiling={lesson.ceiling} ghost={@ghost}/>
         <ValveChart run={@steered.run} now={@now} scale={valve_scale}>
           for term in lesson.terms { <Band term={term} history={@steered.terms}/> }
         </ValveChart>
@@ -40,6 +43,13 @@ pub view Figure(lesson: Lesson) {
       <Working steered={@steered} shown={lesson.terms} now={@now}/>
     </div>
   </figure>
+}
+
+fn baseline_run(lesson: Lesson, settings: Settings) -> Ghost? {
+  baseline = try lesson.baseline
+  other = baseline.of(settings)
+  if other == settings { return none }
+  Ghost { label: baseline.label, readings: steer(other.rig, other.tuning).run.readings }
 }
 
 view Slider(knob: Knob, edit settings: Settings) {

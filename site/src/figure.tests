@@ -30,3 +30,26 @@ test "the band shows what's asked for, and the line what the valve can give" {
   openings = drawn(tab, "#present .opening")
   expect openings.min() == 0 and openings.max() == 10_000
 }
+
+test "the three bands, the working and the formula tell the same story" {
+  tab = open_tab("/")
+  choose(tab, "rate", "A touch")
+  slide(tab, "rate", "Time", 30)
+  expect tab.texts(css("#rate .formula b")) == ["3.0", "0.40", "2.5"]
+
+  // The first water, at 15 + 69.92 / 2 degrees, has just warmed the sensor by 0.583 of a degree. So
+  // the terms are 3 * 22.417, 0.04 * (30 * 23 + 22.417) and 2.5 * -5.83.
+  expect tab.texts(css("#rate .working > span"))
+    == ["At 3.0 s", "present 67%", "+", "accumulated 28%", "+", "rate −15%", "≈ 81%"]
+  expect drawn(tab, "#rate .band.accumulated[data-side=opening]")[30] == 2849
+  expect drawn(tab, "#rate .band.present[data-side=opening]")[30] == 2849 + 6725
+  expect drawn(tab, "#rate .band.rate[data-side=closing]")[30] == -1456
+  expect drawn(tab, "#rate .opening")[30] == 2849 + 6725 - 1456
+}
+
+test "each figure keeps its own settings" {
+  tab = open_tab("/")
+  slide(tab, "accumulated", "Present error gain", 700)
+  expect tab.texts(css("#present .setting")) == ["2.0"]
+  expect tab.texts(css("#accumulated .setting")) == ["7.0", "0.10"]
+}

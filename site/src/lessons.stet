@@ -5,6 +5,16 @@ import ./knobs { Knob, Settings }
 
 pub data Experiment { label: Text, settings: Settings, note: Text }
 
+// A second run that's drawn faintly for comparison, with these knobs put back to their defaults.
+pub data Baseline { label: Text, resets: List<Knob> }
+
+pub fn Baseline.of(self, settings: Settings) -> Settings {
+  var baseline = settings
+  for knob in @resets { baseline.set(knob, Settings {}.get(knob)) }
+
+  baseline
+}
+
 pub data Lesson {
   id: Literal,
   title: Text,
@@ -13,6 +23,7 @@ pub data Lesson {
   knobs: List<Knob>,
   // The figure opens on the first of these.
   experiments: List<Experiment>,
+  baseline: Baseline? = none,
   // The top of the temperature chart, in degrees.
   ceiling: Int = 57,
 }
@@ -38,6 +49,59 @@ pub const present = Lesson {
       label: "Fierce",
       settings: Settings { tuning: Tuning { present: 800 } },
       note: "The swings never die away. It happens to be in the band as the minute ends, but it's only passing through.",
+    },
+  ],
+}
+
+pub const accumulated = Lesson {
+  id: "accumulated",
+  title: "A controller that also answers the accumulated error",
+  terms: [:present, :accumulated],
+  knobs: [:present, :accumulated],
+  baseline: Baseline { label: "without the accumulated term", resets: [:accumulated] },
+  experiments: [
+    Experiment {
+      label: "Patient",
+      settings: Settings { tuning: Tuning { present: 200, accumulated: 10 } },
+      note: "The gap is closing at last, but a minute isn't long enough.",
+    },
+    Experiment {
+      label: "Just so",
+      settings: Settings { tuning: Tuning { present: 200, accumulated: 30 } },
+      note: "Watch the handover. As the amber band fades, the violet one takes up the whole 46%.",
+    },
+    Experiment {
+      label: "Impatient",
+      settings: Settings { tuning: Tuning { present: 200, accumulated: 120 } },
+      note: "It piles up far too much while it waits for news, and can only pay that back by being wrong the other way.",
+    },
+  ],
+}
+
+// The tuning that the chapter on the rate arrives at, and that the later ones put to the test.
+const well_tuned = Tuning { present: 300, accumulated: 40, rate: 250 }
+
+pub const rate = Lesson {
+  id: "rate",
+  title: "A controller that also answers the rate of change",
+  knobs: [:present, :accumulated, :rate],
+  baseline: Baseline { label: "without the rate term", resets: [:rate] },
+  ceiling: 46,
+  experiments: [
+    Experiment {
+      label: "No brake",
+      settings: Settings { tuning: Tuning { ..well_tuned, rate: 0 } },
+      note: "Quick off the mark, but it sails through the band and has to come back.",
+    },
+    Experiment {
+      label: "A touch",
+      settings: Settings { tuning: well_tuned },
+      note: "A sliver of blue below zero eases the valve off early, and the water glides into the band.",
+    },
+    Experiment {
+      label: "Jumpy",
+      settings: Settings { tuning: Tuning { ..well_tuned, rate: 1200 } },
+      note: "Each jerk of the valve comes back three seconds later, and sets off another.",
     },
   ],
 }

@@ -1,5 +1,5 @@
 import test_tabs { css, open_tab }
-import ./helpers { choose, drawn, outcome }
+import ./helpers { choose, drawn, outcome, slide }
 
 with test_tabs
 
@@ -15,4 +15,33 @@ test "the present term alone comes to rest short, and then swings" {
     == ["Not settled", "It's in the band for only the last 2.1 s. Overshoot: 4.7°."]
   expect not tab.is_visible(css("#present .settled"))
   expect drawn(tab, "#present .reading")[500..].min().map(coldest => coldest / 100) == 28
+}
+
+test "the accumulated term closes the gap, and too much of it swings" {
+  tab = open_tab("/")
+  expect outcome(tab, "accumulated") == ["Not settled", "It ends 2.1° too cold. No overshoot."]
+  choose(tab, "accumulated", "Just so")
+  expect outcome(tab, "accumulated")
+    == ["Settled at 11.3 s", "It stays in the band from then on. No overshoot."]
+  slide(tab, "accumulated", "Time", 600)
+  expect tab.texts(css("#accumulated .term")) == ["present 0%", "accumulated 46%"]
+
+  // Without it, a present gain of 2 comes to rest half way from 15 to 38.
+  expect drawn(tab, "#accumulated path.compared")[600] / 10 == 264
+  choose(tab, "accumulated", "Impatient")
+  expect outcome(tab, "accumulated") == ["Not settled", "It ends 1.6° too cold. Overshoot: 17.6°."]
+}
+
+test "the rate term brakes the run into the band in under eight seconds, and too much of it swings" {
+  tab = open_tab("/")
+  expect outcome(tab, "rate")
+    == ["Settled at 19.9 s", "It stays in the band from then on. Overshoot: 3.2°."]
+  expect tab.count(css("#rate path.compared")) == 0
+  unbraked = drawn(tab, "#rate .reading")
+  choose(tab, "rate", "A touch")
+  expect outcome(tab, "rate")
+    == ["Settled at 7.8 s", "It stays in the band from then on. Overshoot: 0.4°."]
+  expect drawn(tab, "#rate path.compared") == unbraked
+  choose(tab, "rate", "Jumpy")
+  expect outcome(tab, "rate") == ["Not settled", "It ends 1.1° too hot. Overshoot: 5.9°."]
 }
