@@ -53,7 +53,7 @@ strong.target { color: var(--target); }
 .display { padding: 0.75rem 1rem; }
 
 .knob { display: grid; grid-template-columns: 1fr auto; gap: 0.15rem 0.5rem; color: var(--term-text, inherit); font-size: 0.9rem; }
-.knob input { --primary-text: var(--term, var(--foreground)); grid-column: 1 / -1; width: 100%; }
+.knob input { color: var(--term, var(--foreground)); grid-column: 1 / -1; width: 100%; }
 .knob .setting { font-weight: 700; }
 
 .buttons, .choices { display: flex; flex-wrap: wrap; gap: 0.4rem; }

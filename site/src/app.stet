@@ -16,5 +16,6 @@ view Page() {
     <essay.Present/>
     <essay.Accumulated/>
     <essay.Rate/>
+    <essay.Pipe/>
   </main>
 }

@@ -97,3 +97,23 @@ pub view Rate() {
     "of them makes the water swing. The brake is no exception, since it's reading old news too."
   </p>
 }
+
+pub view Pipe() {
+  <Chapter kicker="The first surprise" title="Now lengthen the pipe">
+    <p>
+      "The controller is tuned, and everyone goes home. A year later somebody moves the shower down "
+      "the hall, or the flow is throttled, or the conveyor is slowed. Nobody touches the gains."
+    </p>
+    <p>
+      "Stretch the pipe, and watch the "
+      <em>"overshoot"</em>
+      ": how far the hottest moment goes past 38°C."
+    </p>
+  </Chapter>
+  <Figure lesson={lessons.pipe}/>
+  <p class="prose">
+    "It looks like a controller that isn't trying hard enough, and the temptation is to turn it up. "
+    "But it's already doing too much in the time that it takes to hear back. The cure is to turn it "
+    <em>"down"</em>", and accept that a long pipe can't be hurried."
+  </p>
+}

@@ -10,15 +10,16 @@ import ./picture { RigPicture }
 import ./plot { Scale }
 import ./replay { Replay }
 import ./summary { summarize }
+import ./sweep { Sweep }
 import ./units { Step, percent, steps_per_second }
 import ./working { Working }
 
 // There's room beyond the valve's travel, to show a controller that asks for too much.
-const valve_scale = Scale { low: -45 * percent, high: 150 * percent }
+const valve_scale = Scale { low: -65 * percent, high: 150 * percent }
 
 pub view Figure(lesson: Lesson) {
   var settings = lesson.experiments[0].settings
-  var now: Step = 8 * steps_per_second
+  var now: Step = 5 * steps_per_second
   live steered = steer(@settings.rig, @settings.tuning)
   live ghost = baseline_run(lesson, @settings)
 
@@ -29,6 +30,13 @@ pub view Figure(lesson: Lesson) {
         for knob in lesson.knobs { <Slider knob={knob} settings={edit @settings}/> }
       </div>
       <Experiments lesson={lesson} settings={edit @settings}/>
+      if lesson.has_sweep {
+        <Sweep
+          tuning={@settings.tuning}
+          chosen={@settings.rig.delay}
+          on.choose={@settings.rig.delay = value}
+        />
+      }
       <Formula settings={@settings} shown={lesson.terms}/>
     </div>
     <div class="display">
@@ -83,9 +91,7 @@ view Experiments(lesson: Lesson, edit settings: Settings) {
       </button>
     }
   </div>
-  if lesson.experiments.first_where(it => it.settings == @settings) is some(chosen) {
-    <p class="note">{chosen.note}</p>
-  }
+  <p class="note">{lesson.experiments.first_where(it => it.settings == @settings)?.note else ""}</p>
 }
 
 view Band(term: Term, history: List<Terms>) {

@@ -8,7 +8,8 @@ test "a slider leaves the experiment and its note, and coming back finds them" {
   expect tab.texts(css("#present [aria-pressed=true]")) == ["Gentle"]
   slide(tab, "present", "Present error gain", 310)
   expect tab.texts(css("#present .setting")) == ["3.1"]
-  expect tab.count(css("#present [aria-pressed=true], #present .note")) == 0
+  expect tab.count(css("#present [aria-pressed=true]")) == 0
+  expect tab.texts(css("#present .note")).join("") == ""
   slide(tab, "present", "Present error gain", 500)
   expect tab.texts(css("#present [aria-pressed=true]")) == ["Firm"]
   expect tab.has_text(css("#present .note"), "rings like a bell")

@@ -32,9 +32,18 @@ test "a run isn't called settled while it's still going" {
   // The gap of 23 degrees is down to 1 after 187 steps of water, of which the first is step 30.
   expect outcome(tab, "hand")
     == ["Settled at 21.6 s", "It stays in the band from then on. No overshoot."]
-  expect tab.attribute(css("#hand .settled"), "style")?.contains("left: 36%") == true
+  expect tab.is_visible(css("#hand .settled"))
   expect drawn(tab, "#hand .reading").size == 601
   expect tab.is_disabled("Hot water valve")
+}
+
+test "the chart marks the moment of settling" {
+  tab = open_tab("/")
+  tab.type("Hot water valve", "46")
+  tab.click("Let go and skip ahead")
+
+  // 21.6 seconds is 36% of the minute.
+  expect tab.attribute(css("#hand .settled"), "style")?.contains("left: 36%") == true
 }
 
 test "leaving the band late loses it" {

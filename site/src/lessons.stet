@@ -2,6 +2,7 @@
 import ./bands { Term }
 import ./controller { Tuning }
 import ./knobs { Knob, Settings }
+import ./rig { Rig }
 
 pub data Experiment { label: Text, settings: Settings, note: Text }
 
@@ -24,6 +25,7 @@ pub data Lesson {
   // The figure opens on the first of these.
   experiments: List<Experiment>,
   baseline: Baseline? = none,
+  has_sweep: Bool = false,
   // The top of the temperature chart, in degrees.
   ceiling: Int = 57,
 }
@@ -102,6 +104,40 @@ pub const rate = Lesson {
       label: "Jumpy",
       settings: Settings { tuning: Tuning { ..well_tuned, rate: 1200 } },
       note: "Each jerk of the valve comes back three seconds later, and sets off another.",
+    },
+  ],
+}
+
+pub const pipe = Lesson {
+  id: "pipe",
+  title: "The same controller on a longer pipe",
+  knobs: [:delay],
+  baseline: Baseline { label: "with the 3 s pipe", resets: [:delay] },
+  has_sweep: true,
+  ceiling: 58,
+  experiments: [
+    Experiment {
+      label: "As tuned",
+      settings: Settings { tuning: well_tuned },
+      note: "This is the pipe that it was tuned for.",
+    },
+    Experiment {
+      label: "Longer",
+      settings: Settings { rig: Rig { delay: 45 }, tuning: well_tuned },
+      note: "Half as much pipe again, and three times as long to settle.",
+    },
+    Experiment {
+      label: "Longest",
+      settings: Settings { rig: Rig { delay: 80 }, tuning: well_tuned },
+      note: "Scalding, then freezing, then scalding again.",
+    },
+    Experiment {
+      label: "Turned down",
+      settings: Settings {
+        rig: Rig { delay: 80 },
+        tuning: Tuning { present: 120, accumulated: 14, rate: 250 },
+      },
+      note: "The same long pipe, with the first two gains cut by more than half.",
     },
   ],
 }

@@ -45,3 +45,27 @@ test "the rate term brakes the run into the band in under eight seconds, and too
   choose(tab, "rate", "Jumpy")
   expect outcome(tab, "rate") == ["Not settled", "It ends 1.1° too hot. Overshoot: 5.9°."]
 }
+
+test "a longer pipe spoils the tuning, and turning the gains down mends it" {
+  tab = open_tab("/")
+  expect outcome(tab, "pipe")[0] == "Settled at 7.8 s"
+  as_tuned = drawn(tab, "#pipe .reading")
+  choose(tab, "pipe", "Longer")
+  expect outcome(tab, "pipe")
+    == ["Settled at 23.5 s", "It stays in the band from then on. Overshoot: 7.3°."]
+  expect drawn(tab, "#pipe path.compared") == as_tuned
+  choose(tab, "pipe", "Longest")
+  expect outcome(tab, "pipe") == ["Not settled", "It ends 11.4° too cold. Overshoot: 18.7°."]
+  choose(tab, "pipe", "Turned down")
+  expect outcome(tab, "pipe")[0] == "Settled at 24.7 s"
+}
+
+test "at every length, the line leaves 15 degrees at the stated step" {
+  tab = open_tab("/")
+  for delay in 10..=80 by 5 {
+    slide(tab, "pipe", "Time in the pipe", delay)
+    expect tab.texts(css("#pipe dd"))[1] == "{delay / 10}.{delay % 10} s = {delay} steps"
+    expect tab.count(css("#pipe .parcel")) == delay
+    expect drawn(tab, "#pipe .reading").find_where(value => value != 1500) == delay
+  }
+}
