@@ -33,7 +33,7 @@ strong.target { color: var(--target); }
 /* Each term has one color, in the words, on its slider and in its band. */
 
 .present { --term: #f0a020; --term-text: light-dark(#9c5a00, #f5b54d); }
-.accumulated { --term: #8a68e0; --term-text: light-dark(#6540c4, #b9a2f7); }
+.accumulated, .cap { --term: #8a68e0; --term-text: light-dark(#6540c4, #b9a2f7); }
 .rate { --term: #12aec4; --term-text: light-dark(#087283, #4fd2e4); }
 
 /* A figure has its controls beside its display, or below it on a narrow screen. */
@@ -53,7 +53,34 @@ strong.target { color: var(--target); }
 .display { padding: 0.75rem 1rem; }
 
 .knob { display: grid; grid-template-columns: 1fr auto; gap: 0.15rem 0.5rem; color: var(--term-text, inherit); font-size: 0.9rem; }
-.knob input { color: var(--term, var(--foreground)); grid-column: 1 / -1; width: 100%; }
+.knob input { grid-column: 1 / -1; }
+
+/* A slider takes the color of the words around it. Each browser has its own names for the parts,
+   and drops a rule that lists the other's. */
+
+[type="range"] { width: 100%; height: 1.5rem; overflow: visible; appearance: none; color: var(--term, var(--foreground)); background: linear-gradient(currentColor 0 0) center / 100% 3px no-repeat; cursor: pointer; }
+[type="range"]::-webkit-slider-runnable-track { height: auto; background: none; }
+[type="range"]::-moz-range-track, [type="range"]::-moz-range-progress { background: none; }
+
+[type="range"]::-webkit-slider-thumb {
+  width: var(--thumb, 1.125rem);
+  height: var(--thumb, 1.125rem);
+  margin: 0;
+  appearance: none;
+  border: 3px solid;
+  border-radius: 50%;
+  background: var(--card);
+  box-shadow: none;
+}
+
+[type="range"]::-moz-range-thumb {
+  box-sizing: border-box;
+  width: var(--thumb, 1.125rem);
+  height: var(--thumb, 1.125rem);
+  border: 3px solid;
+  border-radius: 50%;
+  background: var(--card);
+}
 .knob .setting { font-weight: 700; }
 
 .buttons, .choices { display: flex; flex-wrap: wrap; gap: 0.4rem; }

@@ -17,5 +17,7 @@ view Page() {
     <essay.Accumulated/>
     <essay.Rate/>
     <essay.Pipe/>
+    <essay.Limits/>
+    <essay.Cap/>
   </main>
 }

@@ -12,12 +12,15 @@ path, line { fill: none; vector-effect: non-scaling-stroke; stroke-linejoin: rou
 .target { fill: var(--target); opacity: 0.28; }
 .reading, .opening { stroke: var(--foreground); stroke-width: 2.25; }
 path.compared { stroke: var(--muted-foreground); stroke-width: 1.5; stroke-dasharray: 4 4; }
+.widest { --term-text: var(--hot); }
+line.limit { stroke: var(--term-text); stroke-width: 1.5; stroke-dasharray: 7 4; }
 rect.in-pipe { fill: var(--foreground); opacity: 0.08; }
 
 .valve .plot { height: var(--valve-height, var(--plot-height, 11.5rem)); }
 
 .key::before { content: ""; display: inline-block; width: 1.1rem; margin-inline-end: 0.3rem; vertical-align: middle; }
 .key.compared::before { border-top: 2px dashed; }
+.key.limit::before { border-top: 2px dashed var(--term-text); }
 .key.in-pipe::before { height: 0.7rem; background: var(--foreground); opacity: 0.12; }
 
 .tick { position: absolute; right: calc(100% + 0.4rem); translate: 0 -50%; }
@@ -33,6 +36,8 @@ rect.in-pipe { fill: var(--foreground); opacity: 0.08; }
   color: var(--target);
   font-weight: 600;
 }
+
+span.sag { position: absolute; inset-block: 0; padding: 0.15rem 0.3rem; border-inline-start: 1px dotted; color: var(--cold); }
 
 .cursor { position: absolute; inset-block: 0; width: 1px; background: var(--muted-foreground); }
 

@@ -1,8 +1,9 @@
 // The charts of a run. Their lines are in an SVG that stretches to fit, and their labels are HTML,
 // so that text keeps its size on any screen.
 import ./plot { Scale, across, hundredths }
+import ./rig { sag_step }
 import ./run { Run }
-import ./units { Temperature, last_step, percent, steps_per_second }
+import ./units { Opening, Temperature, fully_open, last_step, percent, steps_per_second }
 import ./verdict { band_high, band_low, judge, target }
 
 // Another run to compare with, which is drawn as a dashed line.
@@ -52,6 +53,9 @@ pub view TemperatureChart(run: Run, now: Int, ceiling: Int, ghost: Ghost? = none
           "settled"
         </span>
       }
+      if run.rig.boiler_sags {
+        <span class="sag" style.left="{across(sag_step)}%">"boiler sags"</span>
+      }
       <Cursor now={now} down={@scale.down(hundredths(run.reading(now)))}/>
     </div>
   </div>
@@ -61,12 +65,15 @@ const valve_ticks = [0, 50, 100]
 
 // The valve's opening, with `children` drawn behind it. The shaded stretch before the cursor is the
 // part whose water is still in the pipe.
-pub view ValveChart(run: Run, now: Int, scale: Scale, children: view()) {
+pub view ValveChart(run: Run, now: Int, scale: Scale, cap: Opening? = none, children: view()) {
   live sent = max(now - run.rig.delay, 0)
+  live widest = run.rig.valve.widest
 
   <div class="chart valve">
     <p class="title">
       <strong>"Valve opening"</strong>
+      if cap is not none { <span class="key limit cap">"cap"</span> }
+      if @widest < fully_open { <span class="key limit widest">"valve's limit"</span> }
       <span class="key in-pipe">"still in the pipe"</span>
     </p>
     <div class="plot">
@@ -85,6 +92,8 @@ pub view ValveChart(run: Run, now: Int, scale: Scale, children: view()) {
           height={scale.high - scale.low}
         />
         children()
+        if @widest < fully_open { <Rule class="limit widest" value={@widest}/> }
+        if cap is some(level) { <Rule class="limit cap" value={level}/> }
         <path class="opening" d={plot.line(run.openings.map(opening => Int(opening)))}/>
       </svg>
       for tick in valve_ticks {
@@ -95,8 +104,8 @@ pub view ValveChart(run: Run, now: Int, scale: Scale, children: view()) {
   </div>
 }
 
-view Rule(value: Int) {
-  <line class="rule" x1="0" x2={last_step} y1={-value} y2={-value}/>
+view Rule(value: Int, ...line) {
+  <line class="rule" x1="0" x2={last_step} y1={-value} y2={-value} .../>
 }
 
 view Cursor(now: Int, down: F64) {

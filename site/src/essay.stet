@@ -117,3 +117,37 @@ pub view Pipe() {
     <em>"down"</em>", and accept that a long pipe can't be hurried."
   </p>
 }
+
+pub view Limits() {
+  <Chapter kicker="The second surprise" title="A real valve can't keep up">
+    <p>
+      "Go back to the three second pipe. So far the valve has leapt to wherever it was sent, between "
+      "shut and fully open. A real one may be too small for the job, and its motor takes time to turn."
+    </p>
+    <p>
+      "You might expect a weaker valve to overshoot less. Limit this one, and watch the violet band."
+    </p>
+  </Chapter>
+  <Figure lesson={lessons.limits}/>
+  <p class="prose">
+    "The controller doesn't know that the valve is doing its best. It only sees cold water, so the "
+    <strong class="accumulated">"accumulated error"</strong>" keeps growing, far past anything "
+    "useful. This is "<em>"windup"</em>". There's just one way for that total to come down again, "
+    "which is for the water to be too hot."
+  </p>
+}
+
+pub view Cap() {
+  <Chapter kicker="The cure" title="Put a cap on its memory">
+    <p>
+      "If the total does harm beyond some point, don't let it get there. Here is the slow valve "
+      "again, which takes 20 seconds to open. Bring the "<strong class="accumulated">"cap"</strong>
+      " down, and watch it slice the top off the violet band. Then keep going, until it's too low."
+    </p>
+  </Chapter>
+  <Figure lesson={lessons.cap}/>
+  <p class="prose">
+    "The accumulated term is what holds the valve open in the end, so the cap has to leave it room "
+    "for the worst day that the plant will have. Set it just above that, and no higher."
+  </p>
+}

@@ -27,7 +27,13 @@ pub view Figure(lesson: Lesson) {
     <div class="controls">
       <Outcome summary={summarize(@steered.run)}/>
       <div class="knobs">
-        for knob in lesson.knobs { <Slider knob={knob} settings={edit @settings}/> }
+        for knob in lesson.knobs {
+          if knob == :sag {
+            <Switch knob={knob} settings={edit @settings}/>
+          } else {
+            <Slider knob={knob} settings={edit @settings}/>
+          }
+        }
       </div>
       <Experiments lesson={lesson} settings={edit @settings}/>
       if lesson.has_sweep {
@@ -43,7 +49,7 @@ pub view Figure(lesson: Lesson) {
       <RigPicture run={@steered.run} now={@now}/>
       <Replay now={edit @now}>
         <TemperatureChart run={@steered.run} now={@now} ceiling={lesson.ceiling} ghost={@ghost}/>
-        <ValveChart run={@steered.run} now={@now} scale={valve_scale}>
+        <ValveChart run={@steered.run} now={@now} scale={valve_scale} cap={@settings.tuning.cap}>
           for term in lesson.terms { <Band term={term} history={@steered.terms}/> }
         </ValveChart>
         <TimeAxis/>
@@ -74,6 +80,18 @@ view Slider(knob: Knob, edit settings: Settings) {
       value={@settings.get(knob)}
       on.input={@settings.set(knob, value)}
     />
+  </label>
+}
+
+view Switch(knob: Knob, edit settings: Settings) {
+  <label class="switch">
+    <input
+      type="checkbox"
+      role="switch"
+      checked={@settings.get(knob) == knob.high}
+      on.change={@settings.set(knob, if checked { knob.high } else { knob.low })}
+    />
+    {knob.label}
   </label>
 }
 

@@ -1,15 +1,23 @@
 // The sliders that a figure can offer, and what each one sets.
 import ./controller { Tuning, unit_gain }
 import ./rig { Rig }
+import ./units { percent, steps_per_second }
 import ./words
 
 pub data Settings { rig: Rig = Rig {}, tuning: Tuning = Tuning {} }
 
-pub table Knob | label: Str               | low: Int | high: Int | step: Int {
-  present      | "Present error gain"     | 0        | 1000      | 10
-  accumulated  | "Accumulated error gain" | 0        | 120       | 1
-  rate         | "Rate of change gain"    | 0        | 1200      | 10
-  delay        | "Time in the pipe"       | 10       | 80        | 5
+// The last notch of the cap's slider takes the cap away.
+const no_cap = 101
+
+pub table Knob | label: Str                | low: Int | high: Int | step: Int {
+  present      | "Present error gain"      | 0        | 1000      | 10
+  accumulated  | "Accumulated error gain"  | 0        | 120       | 1
+  rate         | "Rate of change gain"     | 0        | 1200      | 10
+  delay        | "Time in the pipe"        | 10       | 80        | 5
+  widest       | "Valve opens at most"     | 30       | 100       | 1
+  stroke       | "Time to open fully"      | 0        | 30        | 1
+  cap          | "Cap on accumulated term" | 0        | no_cap    | 1
+  sag          | "Boiler sags at 25 s"     | 0        | 1         | 1
 }
 
 // Where a knob's slider stands.
@@ -19,6 +27,10 @@ pub fn Settings.get(self, knob: Knob) -> Int {
     :accumulated => @tuning.accumulated
     :rate => @tuning.rate
     :delay => @rig.delay
+    :widest => @rig.valve.widest / percent
+    :stroke => @rig.valve.stroke / steps_per_second
+    :cap => @tuning.cap.map(cap => cap / percent) else no_cap
+    :sag => if @rig.boiler_sags { 1 } else { 0 }
   }
 }
 
@@ -32,6 +44,10 @@ pub fn Settings.set(edit self, knob: Knob, position: Int) {
     :accumulated => @tuning.accumulated = position
     :rate => @tuning.rate = position
     :delay => @rig.delay = position
+    :widest => @rig.valve.widest = position * percent
+    :stroke => @rig.valve.stroke = position * steps_per_second
+    :cap => @tuning.cap = if position == no_cap { none } else { position * percent }
+    :sag => @rig.boiler_sags = position == 1
   }
 }
 
@@ -42,5 +58,9 @@ pub fn Settings.describe(self, knob: Knob) -> Text {
     :present | :rate => (F64(position) / F64(unit_gain)).to_fixed(1)
     :accumulated => (F64(position) / F64(unit_gain)).to_fixed(2)
     :delay => words.seconds(position)
+    :widest => "{position}%"
+    :stroke => if position == 0 { "instant" } else { "{position} s" }
+    :cap => if position == no_cap { "none" } else { "{position}%" }
+    :sag => if position == 1 { "on" } else { "off" }
   }
 }

@@ -3,6 +3,8 @@ import ./bands { Term }
 import ./controller { Tuning }
 import ./knobs { Knob, Settings }
 import ./rig { Rig }
+import ./units { percent, steps_per_second }
+import ./valve { Valve }
 
 pub data Experiment { label: Text, settings: Settings, note: Text }
 
@@ -138,6 +140,67 @@ pub const pipe = Lesson {
         tuning: Tuning { present: 120, accumulated: 14, rate: 250 },
       },
       note: "The same long pipe, with the first two gains cut by more than half.",
+    },
+  ],
+}
+
+const slow = Rig { valve: Valve { stroke: 20 * steps_per_second } }
+
+pub const limits = Lesson {
+  id: "limits",
+  title: "The same controller with a limited valve",
+  knobs: [:widest, :stroke],
+  baseline: Baseline { label: "with a perfect valve", resets: [:widest, :stroke] },
+  experiments: [
+    Experiment {
+      label: "Perfect",
+      settings: Settings { tuning: well_tuned },
+      note: "The valve's line is the sum of the bands, since it does all that it's asked.",
+    },
+    Experiment {
+      label: "Narrow",
+      settings: Settings { rig: Rig { valve: Valve { widest: 55 * percent } }, tuning: well_tuned },
+      note: "55% is plenty to hold 38°C. Yet with less hot water to give, it overshoots more.",
+    },
+    Experiment {
+      label: "Slow",
+      settings: Settings { rig: slow, tuning: well_tuned },
+      note: "The violet band alone climbs past 100%, and keeps the valve opening after the water is warm enough.",
+    },
+  ],
+}
+
+pub const cap = Lesson {
+  id: "cap",
+  title: "A cap on the accumulated term, with a valve that takes 20 seconds to open",
+  knobs: [:cap, :sag],
+  baseline: Baseline { label: "with no cap", resets: [:cap] },
+  experiments: [
+    Experiment {
+      label: "No cap",
+      settings: Settings { rig: slow, tuning: well_tuned },
+      note: "The slow valve again, fully wound up.",
+    },
+    Experiment {
+      label: "Snug",
+      settings: Settings { rig: slow, tuning: Tuning { ..well_tuned, cap: 48 * percent } },
+      note: "There's almost nothing to unwind, and most of the overshoot has gone.",
+    },
+    Experiment {
+      label: "Bad day",
+      settings: Settings {
+        rig: Rig { ..slow, boiler_sags: true },
+        tuning: Tuning { ..well_tuned, cap: 48 * percent },
+      },
+      note: "The hot supply drops by 10°. Now 38°C takes a 58% opening, and the snug cap won't allow it.",
+    },
+    Experiment {
+      label: "Room to spare",
+      settings: Settings {
+        rig: Rig { ..slow, boiler_sags: true },
+        tuning: Tuning { ..well_tuned, cap: 60 * percent },
+      },
+      note: "A little more overshoot at the start buys enough room to ride out the sag.",
     },
   ],
 }

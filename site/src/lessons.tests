@@ -69,3 +69,55 @@ test "at every length, the line leaves 15 degrees at the stated step" {
     expect drawn(tab, "#pipe .reading").find_where(value => value != 1500) == delay
   }
 }
+
+test "a narrow valve stays under its limit, and overshoots more" {
+  tab = open_tab("/")
+  expect outcome(tab, "limits")[0] == "Settled at 7.8 s"
+  expect tab.count(css("#limits line.limit")) == 0
+  choose(tab, "limits", "Narrow")
+  expect outcome(tab, "limits")
+    == ["Settled at 31.0 s", "It stays in the band from then on. Overshoot: 3.0°."]
+  expect tab.texts(css("#limits .setting")) == ["55%", "instant"]
+  expect drawn(tab, "#limits .opening").max() == 5500
+  expect tab.attribute(css("#limits line.widest"), "y1") == "-5500"
+}
+
+test "a slow valve stays under its speed, and winds the accumulated term up past 100%" {
+  tab = open_tab("/")
+  slide(tab, "limits", "Time to open fully", 20)
+  expect tab.texts(css("#limits [aria-pressed=true]")) == ["Slow"]
+  expect outcome(tab, "limits")
+    == ["Settled at 36.1 s", "It stays in the band from then on. Overshoot: 14.0°."]
+  openings = drawn(tab, "#limits .opening")
+  for step in 1..=600 { expect (openings[step] - openings[step - 1]).abs() <= 50 }
+  expect drawn(tab, "#limits .band.accumulated[data-side=opening]").max().map(top => top / 100)
+    == 108
+  warm = drawn(tab, "#limits .reading").find_where(value => value >= 3800) else panic("it warms up")
+  expect openings[warm + 5] > openings[warm]
+}
+
+test "a snug cap cures the windup, but needs room for a sagging boiler" {
+  tab = open_tab("/")
+  wound_up = drawn(tab, "#cap .reading")
+  choose(tab, "cap", "Snug")
+  expect outcome(tab, "cap")
+    == ["Settled at 22.4 s", "It stays in the band from then on. Overshoot: 1.7°."]
+  expect drawn(tab, "#cap .band.accumulated[data-side=opening]").max() == 4800
+  expect tab.attribute(css("#cap line.cap"), "y1") == "-4800"
+  expect drawn(tab, "#cap path.compared") == wound_up
+  tab.click(css("#cap [role=switch]"))
+  expect tab.texts(css("#cap [aria-pressed=true]")) == ["Bad day"]
+  expect outcome(tab, "cap") == ["Not settled", "It ends 1.7° too cold. Overshoot: 1.7°."]
+  choose(tab, "cap", "Room to spare")
+  expect outcome(tab, "cap")[0] == "Settled at 40.0 s"
+}
+
+test "a cap that's too low leaves the water cold, and the slider's last notch removes it" {
+  tab = open_tab("/")
+  slide(tab, "cap", "Cap on accumulated term", 30)
+
+  // At rest, 15 + (30 + 3 * error) / 2 = 38 - error, so the error is 3.2.
+  expect outcome(tab, "cap") == ["Not settled", "It ends 3.2° too cold. No overshoot."]
+  slide(tab, "cap", "Cap on accumulated term", 101)
+  expect tab.texts(css("#cap .setting")) == ["none"] and tab.count(css("#cap line.cap")) == 0
+}
