@@ -27,6 +27,8 @@ main > header p { max-width: 38rem; margin: 0.6rem auto 0; font: 1.2rem/1.45 var
 section.prose { margin-top: 4rem; }
 .prose h2 { margin: 0.2rem 0 0.9rem; font-size: clamp(1.5rem, 4vw, 2rem); line-height: 1.15; }
 .prose p:not(.eyebrow) { margin-block: 0.9rem; }
+.prose li { margin-block: 0.6rem; }
+.prose p.small-print { margin-top: 3rem; color: var(--muted-foreground); font: 0.85rem/1.5 var(--font-sans); }
 .prose strong { color: var(--term-text, inherit); }
 strong.target { color: var(--target); }
 

@@ -19,5 +19,7 @@ view Page() {
     <essay.Pipe/>
     <essay.Limits/>
     <essay.Cap/>
+    <essay.Workshop/>
+    <essay.Ending/>
   </main>
 }

@@ -151,3 +151,38 @@ pub view Cap() {
     "for the worst day that the plant will have. Set it just above that, and no higher."
   </p>
 }
+
+pub view Workshop() {
+  <Chapter kicker="Your turn" title="Find the island">
+    <p>
+      "Here is every knob at once, and a map. Each point on it is a whole minute's run, with a "
+      "different pair of gains. The green ones settle. Everywhere else is too timid or too wild."
+    </p>
+    <p>"Pick a point to try it. Then lengthen the pipe, and watch the island sink."</p>
+  </Chapter>
+  <Figure lesson={lessons.workshop}/>
+}
+
+pub view Ending() {
+  <Chapter kicker="To take back to the plant" title="Before you turn it up">
+    <ul>
+      <li>
+        <strong>"If it swings, try less."</strong>" A loop with a delay is often wrong because it "
+        "has already done too much, and hasn't heard yet."
+      </li>
+      <li>
+        <strong>"Shorten the delay if you can."</strong>" Moving the sensor nearer the valve buys "
+        "speed that no tuning can."
+      </li>
+      <li>
+        <strong>"Cap the accumulated error."</strong>" Every valve has limits, and some day yours "
+        "will reach one."
+      </li>
+    </ul>
+    <p class="small-print">
+      "This is a model for teaching, and its gains are no guide to a real plant. The valve mixes "
+      "15°C water with 65°C water in proportion, the pipe loses no heat, and the sensor has a six "
+      "second time constant and no noise. Real sensors are noisy, which the rate term amplifies."
+    </p>
+  </Chapter>
+}

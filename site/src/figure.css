@@ -1,6 +1,9 @@
-.knobs { display: grid; gap: 0.6rem; }
+.knobs { display: grid; gap: 0.35rem; }
 
 /* The note keeps its room when it's empty, so that nothing moves under the pointer. */
 .note { min-height: 4.2rem; margin: -0.3rem 0 0; font: italic 1rem/1.4 var(--font-serif); }
 .band { fill: var(--term); opacity: 0.75; }
 .switch { font-size: 0.9rem; }
+
+/* The map is taller than the picture that it replaces, so the charts give up some height. */
+#workshop .display { --plot-height: 8.5rem; }

@@ -11,6 +11,7 @@ import ./plot { Scale }
 import ./replay { Replay }
 import ./summary { summarize }
 import ./sweep { Sweep }
+import ./tuning_map { TuningMap }
 import ./units { Step, percent, steps_per_second }
 import ./working { Working }
 
@@ -36,17 +37,21 @@ pub view Figure(lesson: Lesson) {
         }
       </div>
       <Experiments lesson={lesson} settings={edit @settings}/>
-      if lesson.has_sweep {
+      if lesson.extra == :sweep {
         <Sweep
           tuning={@settings.tuning}
           chosen={@settings.rig.delay}
           on.choose={@settings.rig.delay = value}
         />
       }
-      <Formula settings={@settings} shown={lesson.terms}/>
+      if lesson.extra != :map { <Formula settings={@settings} shown={lesson.terms}/> }
     </div>
     <div class="display">
-      <RigPicture run={@steered.run} now={@now}/>
+      if lesson.extra == :map {
+        <TuningMap settings={edit @settings}/>
+      } else {
+        <RigPicture run={@steered.run} now={@now}/>
+      }
       <Replay now={edit @now}>
         <TemperatureChart run={@steered.run} now={@now} ceiling={lesson.ceiling} ghost={@ghost}/>
         <ValveChart run={@steered.run} now={@now} scale={valve_scale} cap={@settings.tuning.cap}>

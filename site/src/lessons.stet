@@ -18,6 +18,9 @@ pub fn Baseline.of(self, settings: Settings) -> Settings {
   baseline
 }
 
+// A view across many runs. The map takes the place of the rig's picture and the formula.
+pub type Extra = nothing | sweep | map
+
 pub data Lesson {
   id: Literal,
   title: Text,
@@ -27,7 +30,7 @@ pub data Lesson {
   // The figure opens on the first of these.
   experiments: List<Experiment>,
   baseline: Baseline? = none,
-  has_sweep: Bool = false,
+  extra: Extra = :nothing,
   // The top of the temperature chart, in degrees.
   ceiling: Int = 57,
 }
@@ -115,7 +118,7 @@ pub const pipe = Lesson {
   title: "The same controller on a longer pipe",
   knobs: [:delay],
   baseline: Baseline { label: "with the 3 s pipe", resets: [:delay] },
-  has_sweep: true,
+  extra: :sweep,
   ceiling: 58,
   experiments: [
     Experiment {
@@ -201,6 +204,37 @@ pub const cap = Lesson {
         tuning: Tuning { ..well_tuned, cap: 60 * percent },
       },
       note: "A little more overshoot at the start buys enough room to ride out the sag.",
+    },
+  ],
+}
+
+pub const workshop = Lesson {
+  id: "workshop",
+  title: "Every setting, with a map of the gains that settle",
+  knobs: [:present, :accumulated, :rate, :cap, :delay, :widest, :stroke, :sag],
+  extra: :map,
+  experiments: [
+    Experiment {
+      label: "As tuned",
+      settings: Settings { tuning: well_tuned },
+      note: "The ring is your tuning. Can you settle in under 7 seconds?",
+    },
+    Experiment {
+      label: "Short pipe",
+      settings: Settings { rig: Rig { delay: 10 }, tuning: well_tuned },
+      note: "With fresher news, most tunings work.",
+    },
+    Experiment {
+      label: "Nightmare",
+      settings: Settings {
+        rig: Rig {
+          delay: 70,
+          valve: Valve { widest: 70 * percent, stroke: 20 * steps_per_second },
+          boiler_sags: true,
+        },
+        tuning: well_tuned,
+      },
+      note: "A long pipe, a poor valve and a bad day. It can be settled. Can you find how?",
     },
   ],
 }

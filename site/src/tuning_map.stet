@@ -1,0 +1,104 @@
+// A map of which gains settle, on which the reader can pick a tuning.
+import ./knobs { Settings }
+import ./survey { Pace, column_count, gain_per_column, gain_per_row, row_count }
+
+// The survey is spread over several frames, so that a slider stays smooth while it's dragged.
+const columns_per_frame = 3
+
+pub view TuningMap(edit settings: Settings) {
+  var columns: List<List<Pace?>> = List.filled(column_count, [])
+
+  // The columns from this one on are left from earlier settings, and are drawn faintly.
+  var surveyed = 0
+  var is_dragging = false
+
+  // The map doesn't depend on the two gains that are its axes.
+  live conditions = survey.at_cell(@settings, 0, 0)
+
+  task resurvey {
+    restart on @conditions
+
+    for index in 0..column_count {
+      @columns[index] = survey.column(@conditions, index)
+      @surveyed = index + 1
+      if index % columns_per_frame == 0 { _ = await Window.next_frame() }
+    }
+  }
+
+  fn pick(event: PointerEvent) {
+    column = (event.x / event.width * F64(column_count)).floor().to_int_clamped(0, column_count - 1)
+    from_top = (event.y / event.height * F64(row_count)).floor().to_int_clamped(0, row_count - 1)
+    @settings = survey.at_cell(@settings, column, row_count - 1 - from_top)
+  }
+
+  <div class="map">
+    <Heading columns={@columns} is_current={@surveyed == column_count}/>
+    // The sliders do the same job for the keyboard.
+    <div
+      class="field"
+      role="presentation"
+      on.click={pick(event)}
+      on.pointerdown={@is_dragging = event.button == 0 and not event.touch}
+      on.pointermove={if @is_dragging { pick(event) }}
+      on.pointerup={@is_dragging = false}
+      on.pointercancel={@is_dragging = false}
+    >
+      <svg
+        viewBox="0 0 {column_count} {row_count}"
+        preserveAspectRatio="none"
+        role="img"
+        aria-label="Which gains settle"
+      >
+        for index, paces in @columns key index {
+          <Column index={index} paces={paces} is_stale={index >= @surveyed}/>
+        }
+      </svg>
+      <span
+        class="marker"
+        style.left="{across(@settings.tuning.accumulated)}%"
+        style.bottom="{up(@settings.tuning.present)}%"
+      ></span>
+    </div>
+    <p class="axis upright present"><span>"0"</span>"present gain"<span>"10"</span></p>
+    <p class="axis level accumulated"><span>"0"</span>"accumulated gain"<span>"1.2"</span></p>
+  </div>
+}
+
+// These give the middle of a gain's cell, in percent of the map.
+fn across(gain: Int) -> F64 {
+  100.0 * (F64(gain) / F64(gain_per_column) + 0.5) / F64(column_count)
+}
+
+fn up(gain: Int) -> F64 {
+  100.0 * (F64(gain) / F64(gain_per_row) + 0.5) / F64(row_count)
+}
+
+view Heading(columns: List<List<Pace?>>, is_current: Bool) {
+  live settled = columns.sum(paces => paces.count(pace => pace is not none))
+
+  <p class="heading">
+    <strong>
+      if is_current {
+        "Tunings that settle: {@settled} of {column_count * row_count}"
+      } else {
+        "Trying every tuning…"
+      }
+    </strong>
+    <span>
+      "within"
+      for pace in Pace.all {
+        <span class="key {pace.name}">"{pace.within_seconds} s"</span>
+      }
+    </span>
+  </p>
+}
+
+view Column(index: Int, paces: List<Pace?>, is_stale: Bool) {
+  <g class.stale={is_stale}>
+    for row, cell in paces key row {
+      if cell is some(pace) {
+        <rect class="{pace.name}" x={index} y={row_count - 1 - row} width="1" height="1"/>
+      }
+    }
+  </g>
+}

@@ -1,0 +1,84 @@
+import test_tabs { BrowserTab, css, open_tab, wait }
+import ./helpers { choose, outcome, slide }
+
+with test_tabs
+
+// The counts and times in this file were worked out apart from the page, by a model in floating
+// point.
+
+fn heading(tab: BrowserTab) -> Text { tab.texts(css(".map .heading strong"))[0] }
+
+fn gains(tab: BrowserTab) -> List<Text> { tab.texts(css("#workshop .setting"))[..2] }
+
+test "the map shows which tunings settle, and how soon" {
+  tab = open_tab("/")
+  wait(1s)
+  expect heading(tab) == "Tunings that settle: 353 of 861"
+
+  // Floats give 178 and 96. With gains of 2.5 and 0.84, a late swing stays 0.003 degrees inside the
+  // band there, and here, where the valve moves in hundredths of a percent, it's 0.0002 outside.
+  expect ["quick", "fair", "slow", "barely"].map(pace => tab.count(css(".map rect.{pace}")))
+    == [3, 76, 177, 97]
+
+  // The quick ones have a present gain of 3, and accumulated gains from 0.36 to 0.42.
+  for x in 12..=14 {
+    expect tab.count(css(".map rect.quick[x='{x}'][y='14']")) == 1
+  }
+}
+
+test "the island sinks as the pipe grows, even if a survey is interrupted" {
+  tab = open_tab("/")
+  choose(tab, "workshop", "Short pipe")
+  wait(1s)
+  expect heading(tab) == "Tunings that settle: 672 of 861"
+  slide(tab, "workshop", "Time in the pipe", 50)
+  wait(50ms)
+  slide(tab, "workshop", "Time in the pipe", 80)
+  expect heading(tab) == "Trying every tuning…" and tab.count(css(".map .stale")) > 0
+  wait(1s)
+  expect heading(tab) == "Tunings that settle: 11 of 861"
+  expect tab.count(css(".map rect")) == 11 and tab.count(css(".map .stale")) == 0
+}
+
+test "a drag on the map picks gains, moves the ring and leaves the survey alone" {
+  tab = open_tab("/")
+  wait(1s)
+  map = css(".map svg")
+  tab.point_at(map, 20.5, 16.5)
+  expect gains(tab) == ["3.0", "0.40"]
+  tab.pointer_down()
+  tab.point_at(map, 43.0, -1.0)
+  expect gains(tab) == ["10.0", "1.20"]
+  tab.point_at(map, 14.5, 14.5)
+  tab.pointer_up()
+  tab.point_at(map, 3.5, 3.5)
+  expect gains(tab) == ["3.0", "0.42"]
+  expect outcome(tab, "workshop")[0] == "Settled at 7.6 s"
+  expect heading(tab) == "Tunings that settle: 353 of 861"
+  ring = tab.bounding_box(css(".map .marker"))
+  cell = tab.bounding_box(css(".map rect[x='14'][y='14']"))
+  expect (ring.x + ring.width / 2.0 - cell.x - cell.width / 2.0).abs() < 1.0
+  expect (ring.y + ring.height / 2.0 - cell.y - cell.height / 2.0).abs() < 1.0
+}
+
+test "a tap picks gains, and a touch that's interrupted doesn't" {
+  tab = open_tab("/")
+  tab.finger_down(css(".map svg"), 2.5, 2.5)
+  tab.cancel_touch()
+  expect gains(tab) == ["3.0", "0.40"]
+  tab.tap(css(".map .field"))
+  expect gains(tab) == ["5.0", "0.60"]
+}
+
+test "both of the workshop's challenges can be met" {
+  tab = open_tab("/")
+  slide(tab, "workshop", "Present error gain", 400)
+  slide(tab, "workshop", "Accumulated error gain", 45)
+  slide(tab, "workshop", "Rate of change gain", 500)
+  expect outcome(tab, "workshop")[0] == "Settled at 6.8 s"
+  choose(tab, "workshop", "Nightmare")
+  expect outcome(tab, "workshop")[0] == "Not settled"
+  slide(tab, "workshop", "Present error gain", 50)
+  slide(tab, "workshop", "Accumulated error gain", 15)
+  expect outcome(tab, "workshop")[0] == "Settled at 36.7 s"
+}
