@@ -1,4 +1,5 @@
 // A figure in which a controller works the valve, and the reader adjusts the controller.
+import ./attempts
 import ./bands { Side, Term }
 import ./charts { Ghost, TemperatureChart, TimeAxis, ValveChart }
 import ./controller { Terms, steer }
@@ -22,7 +23,11 @@ pub view Figure(lesson: Lesson) {
   var settings = lesson.experiments[0].settings
   var now: Step = 5 * steps_per_second
   live steered = steer(@settings.rig, @settings.tuning)
-  live ghost = baseline_run(lesson, @settings)
+  live ghost = if lesson.extra == :map {
+    hand_run(@settings)
+  } else {
+    baseline_run(lesson, @settings)
+  }
 
   <figure id={lesson.id} class="bench" aria-label={lesson.title}>
     <div class="controls">
@@ -62,6 +67,11 @@ pub view Figure(lesson: Lesson) {
       <Working steered={@steered} shown={lesson.terms} now={@now}/>
     </div>
   </figure>
+}
+
+fn hand_run(settings: Settings) -> Ghost? {
+  run = try attempts.latest_on(settings.rig)
+  Ghost { label: "your last run by hand", readings: run.readings }
 }
 
 fn baseline_run(lesson: Lesson, settings: Settings) -> Ghost? {

@@ -1,5 +1,6 @@
 // The first figure, in which the reader works the valve herself, in real time.
 import icons { Icon }
+import ./attempts { Attempts }
 import ./charts { TemperatureChart, TimeAxis, ValveChart }
 import ./outcome { Outcome }
 import ./picture { RigPicture }
@@ -37,12 +38,17 @@ task flow {
     owed_ms += min(frame - last_frame, longest_frame_ms)
     last_frame = frame
     while owed_ms >= step_ms and not @run.is_over() {
-      @run.advance(@handle * percent)
+      take_step()
       owed_ms -= step_ms
     }
   }
 
   @is_flowing = false
+}
+
+fn take_step() {
+  @run.advance(@handle * percent)
+  if @run.is_over() { attempts.record(@run) }
 }
 
 fn turn_valve(opening: Int) {
@@ -52,7 +58,7 @@ fn turn_valve(opening: Int) {
 
 // Plays out the rest of the minute at once, with the valve left where it is.
 fn let_go() {
-  while not @run.is_over() { @run.advance(@handle * percent) }
+  while not @run.is_over() { take_step() }
   @is_flowing = false
 }
 
@@ -87,6 +93,7 @@ pub view HandFigure() {
       </label>
       <Buttons/>
       <PipeChoice/>
+      <Attempts/>
     </div>
     <div class="display">
       <RigPicture run={@run} now={@now}/>

@@ -1,0 +1,49 @@
+import test_tabs { BrowserTab, css, open_tab, wait }
+import ./helpers { drawn, slide }
+
+with test_tabs
+
+fn hold(tab: BrowserTab, opening: Int) {
+  tab.type("Hot water valve", "{opening}")
+  tab.click("Let go and skip ahead")
+}
+
+test "a finished run is listed once, newest first, and an abandoned one isn't" {
+  tab = open_tab("/")
+  tab.set_frame_rate(5)
+  expect tab.count(css(".attempts")) == 0
+  hold(tab, 46)
+  wait(1s)
+  tab.click("Start over")
+  tab.type("Hot water valve", "90")
+  wait(2s)
+  tab.click("7.0 s")
+  tab.type("Hot water valve", "20")
+  wait(61s)
+  expect tab.texts(css(".attempts li"))
+    == ["Run 2, 7.0 s pipe Not settled", "Run 1, 3.0 s pipe Settled at 21.6 s"]
+}
+
+test "only the last four runs are listed" {
+  tab = open_tab("/")
+  for opening in [46, 10, 20, 30, 40] {
+    hold(tab, opening)
+    tab.click("Start over")
+  }
+
+  expect tab.texts(css(".attempts b")) == List.filled(4, "Not settled")
+  expect tab.texts(css(".attempts li"))[0].starts_with("Run 5,")
+}
+
+test "the workshop compares the controller with the reader's last run on the same rig" {
+  tab = open_tab("/")
+  expect tab.count(css("#workshop path.compared")) == 0
+  hold(tab, 70)
+  by_hand = drawn(tab, "#hand .reading")
+  tab.click("0.5 s")
+  hold(tab, 30)
+  expect drawn(tab, "#workshop path.compared") == by_hand
+  expect tab.texts(css("#workshop .key.compared")) == ["your last run by hand"]
+  slide(tab, "workshop", "Time in the pipe", 40)
+  expect tab.count(css("#workshop path.compared")) == 0
+}
