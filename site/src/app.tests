@@ -1,7 +1,34 @@
-import test_tabs { css, open_tab }
+import test_tabs { css, open_tab, wait }
+import ./helpers { choose, slide }
 
 test "the page has its title" with test_tabs {
   tab = open_tab("/")
   expect tab.title() == "Steering with a Delay"
   expect tab.texts(css("h1")) == ["Steering with a Delay"]
+}
+
+test "the page fits a phone, with the valve on the first screen" with test_tabs {
+  tab = open_tab("/")
+  tab.resize(360, 700)
+  expect not tab.overflows_horizontally(css("html"))
+  valve = tab.bounding_box(css(".handle input"))
+  expect valve.y + valve.height <= 700.0
+}
+
+test "on a phone, the display keeps its height and its keys as the settings change" with test_tabs {
+  tab = open_tab("/")
+  tab.resize(360, 700)
+  height = tab.bounding_box(css("#workshop .display")).height
+  choose(tab, "workshop", "Nightmare")
+  slide(tab, "workshop", "Accumulation cap", 50)
+  wait(1s)
+  expect tab.bounding_box(css("#workshop .display")).height == height
+  expect not tab.overflows_horizontally(css(".title"))
+}
+
+test "nothing that a reader does at random breaks the page" with test_tabs {
+  set_time_limit(120s)
+  tab = open_tab("/")
+  tab.set_frame_rate(5)
+  tab.run_random_steps(40)
 }

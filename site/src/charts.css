@@ -1,7 +1,8 @@
 .chart, .time-axis { margin-inline: var(--gutter) 0.75rem; }
 .chart { font-size: 0.75rem; color: var(--muted-foreground); }
 
-.title { display: flex; flex-wrap: wrap; gap: 0 0.9rem; margin: 0.6rem 0 0.3rem; }
+/* A title never wraps, or a key that appeared would push a slider out from under a finger. */
+.title { display: flex; gap: 0.7rem; margin: 0.6rem 0 0.3rem; overflow: hidden; white-space: nowrap; }
 .title strong { margin-inline-end: auto; color: var(--foreground); font-weight: 600; }
 
 .plot { position: relative; height: var(--plot-height, 11.5rem); user-select: none; }

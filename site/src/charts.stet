@@ -19,7 +19,7 @@ pub view TemperatureChart(run: Run, now: Int, ceiling: Int, ghost: Ghost? = none
 
   <div class="chart temperature">
     <p class="title">
-      <strong>"Temperature at the sensor"</strong>
+      <strong>"Temperature"<span class="wide-only">" at the sensor"</span></strong>
       if ghost is some(other) { <span class="key compared">{other.label}</span> }
     </p>
     <div class="plot">
@@ -71,9 +71,9 @@ pub view ValveChart(run: Run, now: Int, scale: Scale, cap: Opening? = none, chil
 
   <div class="chart valve">
     <p class="title">
-      <strong>"Valve opening"</strong>
+      <strong>"Valve"<span class="wide-only">" opening"</span></strong>
       if cap is not none { <span class="key limit cap">"cap"</span> }
-      if @widest < fully_open { <span class="key limit widest">"valve's limit"</span> }
+      if @widest < fully_open { <span class="key limit widest">"limit"</span> }
       <span class="key in-pipe">"still in the pipe"</span>
     </p>
     <div class="plot">

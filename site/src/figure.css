@@ -7,3 +7,12 @@
 
 /* The map is taller than the picture that it replaces, so the charts give up some height. */
 #workshop .display { --plot-height: 8.5rem; }
+
+/* On a phone the sliders come straight after the charts, so that both can be seen at once. */
+@media (max-width: 54rem) {
+  .knobs { order: -1; }
+  #workshop .display { --plot-height: 5.75rem; }
+  #workshop .knobs { grid-template-columns: 1fr 1fr; align-items: end; gap: 0.2rem 1rem; }
+  #workshop .knob, #workshop .switch { font-size: 0.72rem; }
+  #workshop .setting { min-width: 2.3em; text-align: end; }
+}

@@ -21,3 +21,9 @@
   from { box-shadow: 0 0 0 0 rgb(43 123 220 / 0.5); }
   to { box-shadow: 0 0 0 0.7rem rgb(43 123 220 / 0); }
 }
+
+/* On a phone the valve comes straight after the charts, so that both fit on the first screen. */
+@media (max-width: 54rem) {
+  .bench { --valve-height: 4rem; }
+  .handle { order: -1; }
+}

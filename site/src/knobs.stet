@@ -9,15 +9,15 @@ pub data Settings { rig: Rig = Rig {}, tuning: Tuning = Tuning {} }
 // The last notch of the cap's slider takes the cap away.
 const no_cap = 101
 
-pub table Knob | label: Str                | low: Int | high: Int | step: Int {
-  present      | "Present error gain"      | 0        | 1000      | 10
-  accumulated  | "Accumulated error gain"  | 0        | 120       | 1
-  rate         | "Rate of change gain"     | 0        | 1200      | 10
-  delay        | "Time in the pipe"        | 10       | 80        | 5
-  widest       | "Valve opens at most"     | 30       | 100       | 1
-  stroke       | "Time to open fully"      | 0        | 30        | 1
-  cap          | "Cap on accumulated term" | 0        | no_cap    | 1
-  sag          | "Boiler sags at 25 s"     | 0        | 1         | 1
+pub table Knob | label: Str            | low: Int | high: Int | step: Int {
+  present      | "Present gain"        | 0        | 1000      | 10
+  accumulated  | "Accumulated gain"    | 0        | 120       | 1
+  rate         | "Rate gain"           | 0        | 1200      | 10
+  delay        | "Time in the pipe"    | 10       | 80        | 5
+  widest       | "Valve opens at most" | 30       | 100       | 1
+  stroke       | "Time to open fully"  | 0        | 30        | 1
+  cap          | "Accumulation cap"    | 0        | no_cap    | 1
+  sag          | "Boiler sags at 25 s" | 0        | 1         | 1
 }
 
 // Where a knob's slider stands.

@@ -103,7 +103,7 @@ pub const rate = Lesson {
     Experiment {
       label: "A touch",
       settings: Settings { tuning: well_tuned },
-      note: "A sliver of blue below zero eases the valve off early, and the water glides into the band.",
+      note: "A sliver of teal below zero eases the valve off early, and the water glides into the band.",
     },
     Experiment {
       label: "Jumpy",
@@ -134,7 +134,7 @@ pub const pipe = Lesson {
     Experiment {
       label: "Longest",
       settings: Settings { rig: Rig { delay: 80 }, tuning: well_tuned },
-      note: "Scalding, then freezing, then scalding again.",
+      note: "Scalding, then cold, then scalding again.",
     },
     Experiment {
       label: "Turned down",

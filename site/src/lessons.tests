@@ -114,10 +114,10 @@ test "a snug cap cures the windup, but needs room for a sagging boiler" {
 
 test "a cap that's too low leaves the water cold, and the slider's last notch removes it" {
   tab = open_tab("/")
-  slide(tab, "cap", "Cap on accumulated term", 30)
+  slide(tab, "cap", "Accumulation cap", 30)
 
   // At rest, 15 + (30 + 3 * error) / 2 = 38 - error, so the error is 3.2.
   expect outcome(tab, "cap") == ["Not settled", "It ends 3.2° too cold. No overshoot."]
-  slide(tab, "cap", "Cap on accumulated term", 101)
+  slide(tab, "cap", "Accumulation cap", 101)
   expect tab.texts(css("#cap .setting")) == ["none"] and tab.count(css("#cap line.cap")) == 0
 }

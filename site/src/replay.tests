@@ -14,11 +14,11 @@ test "the picture and the working follow the time slider" {
   choose(tab, "present", "Fierce")
   slide(tab, "present", "Time", 10)
   expect tab.texts(css("#present .working > span"))
-    == ["At 1.0 s", "present 184%", "but the valve is held to 100%"]
+    == ["1.0 s, 15.0°C", "present 184%", "but the valve is held to 100%"]
   expect tab.texts(css("#present dd")) == ["100% open", "3.0 s = 30 steps", "15.0°C"]
   choose(tab, "present", "Gentle")
   slide(tab, "present", "Time", 600)
-  expect tab.texts(css("#present .working > span")) == ["At 60.0 s", "present 23%"]
+  expect tab.texts(css("#present .working > span")) == ["60.0 s, 26.5°C", "present 23%"]
   expect tab.texts(css("#present dd")) == ["23% open", "3.0 s = 30 steps", "26.5°C"]
 }
 

@@ -1,6 +1,6 @@
 .map {
   display: grid;
-  grid-template: "heading heading" auto "upright field" 10.5rem ". level" auto / var(--gutter) minmax(0, 1fr);
+  grid-template: "heading heading" auto "upright field" var(--map-height, 10.5rem) ". level" auto / var(--gutter) minmax(0, 1fr);
   margin-inline-end: 0.75rem;
   color: var(--muted-foreground);
   font-size: 0.75rem;
@@ -36,3 +36,7 @@ rect { fill: var(--shade); shape-rendering: crispEdges; }
 .axis { color: var(--term-text); }
 .level { grid-area: level; }
 .upright { grid-area: upright; justify-self: end; margin-right: 0.3rem; writing-mode: vertical-rl; rotate: 180deg; }
+
+@media (max-width: 54rem) {
+  .map { --map-height: 7rem; }
+}

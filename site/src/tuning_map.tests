@@ -72,13 +72,13 @@ test "a tap picks gains, and a touch that's interrupted doesn't" {
 
 test "both of the workshop's challenges can be met" {
   tab = open_tab("/")
-  slide(tab, "workshop", "Present error gain", 400)
-  slide(tab, "workshop", "Accumulated error gain", 45)
-  slide(tab, "workshop", "Rate of change gain", 500)
+  slide(tab, "workshop", "Present gain", 400)
+  slide(tab, "workshop", "Accumulated gain", 45)
+  slide(tab, "workshop", "Rate gain", 500)
   expect outcome(tab, "workshop")[0] == "Settled at 6.8 s"
   choose(tab, "workshop", "Nightmare")
   expect outcome(tab, "workshop")[0] == "Not settled"
-  slide(tab, "workshop", "Present error gain", 50)
-  slide(tab, "workshop", "Accumulated error gain", 15)
+  slide(tab, "workshop", "Present gain", 50)
+  slide(tab, "workshop", "Accumulated gain", 15)
   expect outcome(tab, "workshop")[0] == "Settled at 36.7 s"
 }

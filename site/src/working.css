@@ -8,7 +8,7 @@
   font-size: 0.85rem;
 }
 
-.moment { min-width: 4.2rem; color: var(--muted-foreground); }
+.moment { min-width: 7em; color: var(--muted-foreground); }
 .held { color: var(--hot); }
 
 .term {
@@ -18,7 +18,7 @@
   background: color-mix(in srgb, var(--term) 14%, transparent);
 }
 
-/* Room is kept for every line that it can need, so that the sliders below never jump. */
-@media (max-width: 54rem) {
+/* Room is kept for every line that it can need, so that what's below never jumps. */
+@media (max-width: 68rem) {
   .working { min-height: 3.2rem; font-size: 0.75rem; }
 }

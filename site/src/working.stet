@@ -9,7 +9,7 @@ pub view Working(steered: Steered, shown: List<Term>, now: Step) {
   live opening = steered.run.opening(now)
 
   <p class="working">
-    <span class="moment">"At {words.seconds(now)}"</span>
+    <span class="moment">"{words.seconds(now)}, {words.celsius(steered.run.reading(now))}"</span>
     for i, term in shown key i {
       if i > 0 { <span>"+"</span> }
       <span class="term {term.name}">"{term.name} "<b>{words.percentage(term.of(@terms))}</b></span>
