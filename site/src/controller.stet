@@ -1,12 +1,14 @@
 // The automatic controller, which asks the valve for the sum of three terms.
 import ./rig { Rig }
 import ./run { Run }
-import ./units { Opening, Temperature, degree, last_step, percent, steps_per_second }
+import ./units { Opening, Temperature, cold_supply, degree, hot_supply, last_step, percent }
+import ./units { steps_per_second }
 import ./verdict { target }
 
 // A gain is counted in hundredths, so 250 is a gain of 2.5.
 pub const unit_gain = 100
-pub type Gain = Int where 0 <= it <= 12 * unit_gain
+const highest_gain = 12 * unit_gain
+pub type Gain = Int where 0 <= it <= highest_gain
 
 // Each gain is the percent of opening that's asked for, for each of these.
 pub data Tuning {
@@ -30,6 +32,8 @@ const per_opening = unit_gain * degree / percent
 
 // The accumulated term is kept in finer units than an opening, so that a small error still adds up.
 const stored_per_opening = per_opening * steps_per_second
+
+const most_stored_per_step = highest_gain * (hot_supply - cold_supply)
 
 // The cap limits what's stored, and not just what's asked for, or there would be as much to unwind.
 fn Tuning.accumulate(self, stored: Int, reading: Temperature) -> Int {
@@ -57,11 +61,13 @@ pub fn steer(rig: Rig, tuning: Tuning) -> Steered {
   claim result.run.rig == rig and result.run.size() == result.terms.size == last_step + 1
   claim follows_terms(result.run, result.terms)
   claim keeps_cap(tuning, result.terms)
+  claim never panics
 
   var run = Run(rig), history = List<Terms>(), stored = 0
   while not run.is_over() {
     invariant run.rig == rig and run.size() == history.size
     invariant follows_terms(run, history) and keeps_cap(tuning, history)
+    invariant stored.abs() <= run.size() * most_stored_per_step
 
     reading = run.next_reading()
     stored = tuning.accumulate(stored, reading)

@@ -57,6 +57,7 @@ pub fn Run.next_reading(self) -> Temperature {
 // Takes one step, in which the valve is asked for this opening.
 pub fn Run.advance(edit self, asked: Int) {
   require not @is_over()
+  claim never panics
   claim @rig == old @rig
   claim @readings == old @readings + [old @next_reading()]
   claim @openings == old @openings + [@rig.valve.follow(old @opening(@size() - 1), asked)]

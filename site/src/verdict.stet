@@ -28,6 +28,8 @@ spec fn stays_from(readings: [Temperature], first: Int) -> Bool {
 }
 
 pub fn judge(readings: [Temperature]) -> Verdict {
+  claim never panics
+
   // A run is called settled only if it stays in the band from then on, and no earlier step would
   // do.
   claim if result is :settled(step) {
