@@ -59,7 +59,7 @@ So are these.
 - The valve has two limits, how far it opens and how fast. The first alone gives only a little
   overshoot, since it also limits how hot the water can get.
 - The rate term looks at the sensor and not at the target, so it gives no kick at the first step.
-- The valve's chart shows −65% to 150%, and cuts off bands beyond that. The figures below it don't.
+- The valve's chart shows −65% to 150%, and cuts off bands beyond that. The numbers under it aren't cut.
 
 ## The code
 

@@ -1,5 +1,5 @@
 import test_tabs { css, open_tab, wait }
-import ./helpers { drawn }
+import ./helpers { drawn, slide }
 
 with test_tabs
 
@@ -26,4 +26,15 @@ test "the spray turns hot in the very step that the sensor first stirs" {
     expect is_spray_hot == (tab.texts(css("#hand dd"))[2] != "15.0°C")
     expect is_spray_hot == (drawn(tab, "#hand .reading").size > 30)
   }
+}
+
+test "the dial shows how far the valve is open, and how far it can go" {
+  tab = open_tab("/")
+  slide(tab, "limits", "Valve opens at most", 80)
+  slide(tab, "limits", "Time to open fully", 10)
+  slide(tab, "limits", "Time", 19)
+
+  // Twenty steps of 1% each, on a dial that sweeps 270 degrees.
+  expect tab.attribute(css("#limits .opened"), "stroke-dasharray") == "54 360"
+  expect tab.attribute(css("#limits .travel"), "stroke-dasharray") == "216 360"
 }

@@ -58,3 +58,12 @@ test "pointing at the charts picks the moment, and a drag can't leave the minute
   tab.pointer_up()
   expect step(tab) == 600
 }
+
+test "a pointer that strays over the charts leaves a replay alone, and a press stops it" {
+  tab = open_tab("/")
+  tab.click(css(replay))
+  tab.hover(css("#present .scrubber"))
+  expect tab.name_of(css(replay)) == "Stop" and step(tab) < 100
+  tab.click(css("#present .scrubber"))
+  expect tab.name_of(css(replay)) == "Replay from the start" and 299 <= step(tab) <= 301
+}
