@@ -65,7 +65,8 @@ pub view Accumulated() {
       <strong class="accumulated">"accumulated error"</strong>
       " only stops changing when the "
       "error is zero, so it can hold the valve open when nothing is wrong. The two terms are drawn "
-      "as stacked bands, and the valve follows their sum."
+      "as stacked bands, and the valve follows their sum. A term that's pushing the valve shut hangs "
+      "below zero."
     </p>
   </Chapter>
   <Figure lesson={lessons.accumulated}/>

@@ -11,7 +11,7 @@ table gain_of(term: Term) -> Knob {
 table multiplies(term: Term) -> Str {
   :present     => "error, in °C"
   :accumulated => "error so far, in °C·s"
-  :rate        => "its growth, in °C/s"
+  :rate        => "error's growth, in °C/s"
 }
 
 pub view Formula(settings: Settings, shown: List<Term>) {
