@@ -1,4 +1,4 @@
-import test_tabs { css, open_tab, wait }
+import test_tabs { BrowserTab, css, open_tab, wait }
 import ./helpers { drawn, outcome }
 
 with test_tabs
@@ -54,6 +54,51 @@ test "leaving the band late loses it" {
   tab.type("Hot water valve", "60")
   tab.click("Let go and skip ahead")
   expect outcome(tab, "hand") == ["Not settled", "It ends 6.1° too hot. Overshoot: 6.1°."]
+}
+
+// Holds the valve at one opening, moves it to another at exactly this step, and ends the minute.
+fn finish_with_move(tab: BrowserTab, from: Int, step: Int, to: Int) {
+  tab.set_frame_rate(10)
+
+  // The minute starts only when the handle moves, so it's nudged first.
+  tab.type("Hot water valve", "1")
+  tab.type("Hot water valve", "{from}")
+  wait(100ms * (step - 5))
+  while drawn(tab, "#hand .opening").size < step { wait(50ms) }
+  tab.type("Hot water valve", "{to}")
+  tab.click("Let go and skip ahead")
+  expect drawn(tab, "#hand .opening")
+    == List.filled(step, from * 100) + List.filled(601 - step, to * 100)
+}
+
+// What the headline, the list of runs and the chart's mark each say.
+fn verdicts(tab: BrowserTab) -> (Text, Text, Bool) {
+  listed = tab.texts(css(".attempts b"))[0]
+  (outcome(tab, "hand")[0], listed, tab.is_visible(css("#hand .settled")))
+}
+
+// Water at 65 degrees takes the sensor from 38 to 38.45, 38.89 and 39.33. So a valve that opens
+// fully at 56.8 s spoils just the last reading, and one that opens a step later spoils none.
+test "a run that leaves the band in its last steps is nowhere called settled" {
+  step = each(565, 568)
+  tab = open_tab("/")
+  finish_with_move(tab, 46, step, 100)
+  expect drawn(tab, "#hand .reading").find_where(value => value > 3900) == step + 32
+  expect verdicts(tab) == ("Not settled", "Not settled", false)
+}
+
+test "a run that would leave the band only after the minute is settled" {
+  tab = open_tab("/")
+  finish_with_move(tab, 46, 569, 100)
+  expect verdicts(tab) == ("Settled at 21.6 s", "Settled at 21.6 s", true)
+}
+
+// A valve at 46% takes 21.6 s to bring the sensor into the band.
+test "a run that enters the band at 50 seconds is settled, and one a step later isn't" {
+  (step, headline, is_marked) = each((284, "Settled at 50.0 s", true), (285, "Not settled", false))
+  tab = open_tab("/")
+  finish_with_move(tab, 0, step, 46)
+  expect verdicts(tab) == (headline, headline, is_marked)
 }
 
 test "time stands still during a pause or in a hidden tab, and moving the valve resumes" {

@@ -40,6 +40,30 @@ test "the island sinks as the pipe grows, even if a survey is interrupted" {
   expect tab.count(css(".map rect")) == 11 and tab.count(css(".map .stale")) == 0
 }
 
+test "the map answers to the cap, the rate gain and both of the valve's limits" {
+  (knob, position, count) = each(
+    ("Accumulation cap", 30, 0),
+    ("Accumulation cap", 45, 470),
+    ("Rate gain", 0, 236),
+    ("Valve opens at most", 60, 389),
+    ("Time to open fully", 20, 105),
+  )
+  tab = open_tab("/")
+  wait(1s)
+  slide(tab, "workshop", knob, position)
+  wait(1s)
+  expect heading(tab) == "Tunings that settle: {count} of 861"
+  expect tab.count(css(".map rect")) == count
+}
+
+test "the map answers to the boiler's sag" {
+  tab = open_tab("/")
+  wait(1s)
+  tab.click(css("#workshop [role=switch]"))
+  wait(1s)
+  expect heading(tab) == "Tunings that settle: 372 of 861"
+}
+
 test "a drag on the map picks gains, moves the ring and leaves the survey alone" {
   tab = open_tab("/")
   wait(1s)
