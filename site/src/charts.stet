@@ -4,7 +4,7 @@ import ./plot { Scale, across, hundredths }
 import ./rig { sag_step }
 import ./run { Run }
 import ./units { Opening, Temperature, fully_open, last_step, percent, steps_per_second }
-import ./verdict { band_high, band_low, judge, target }
+import ./verdict { band_high, band_low, target }
 
 // Another run to compare with, which is drawn as a dashed line.
 pub data Ghost { label: Text, readings: List<Temperature> }
@@ -44,7 +44,7 @@ pub view TemperatureChart(run: Run, now: Int, ceiling: Int, ghost: Ghost? = none
         <span class="tick" style.top="{@scale.down(tick * 100)}%">"{tick}°"</span>
       }
       <span class="tick on-target" style.top="{@scale.down(hundredths(target))}%">"38°"</span>
-      if run.is_over() and judge(run.readings) is :settled(step) {
+      if plot.settled_mark(run) is some(step) {
         <span
           class="settled"
           style.left="{across(step)}%"

@@ -28,7 +28,7 @@ test "no tuning of the present term alone settles, at any length of pipe" {
   set_time_limit(120s)
   for delay in 10..=80 by 10 {
     for present in 0..=1000 by 10 {
-      expect judge(steer(Rig { delay }, Tuning { present }).run.readings) is not :settled(_)
+      expect judge(steer(Rig { delay }, Tuning { present }).run) is not :settled(_)
     }
   }
 }

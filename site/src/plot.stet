@@ -1,6 +1,8 @@
 // The geometry of the charts. In a chart's SVG, x is the step, and y is minus the value in
 // hundredths of a degree or of a percent, so that larger values are higher.
-import ./units { Temperature, degree, last_step }
+import ./run { Run }
+import ./units { Step, Temperature, degree, last_step }
+import ./verdict { judge, settles, settles_at }
 
 // The values at the bottom and the top of a chart, in hundredths.
 pub data Scale { low: Int, high: Int }
@@ -16,6 +18,16 @@ pub fn Scale.down(self, value: Int) -> F64 {
 pub fn across(step: Int) -> F64 { 100.0 * F64(step) / F64(last_step) }
 
 pub fn hundredths(reading: Temperature) -> Int { reading * 100 / degree }
+
+// The step from which the chart is marked "settled", if it has that mark.
+pub fn settled_mark(run: Run) -> Step? {
+  claim never panics
+  claim (result is not none) == settles(run)
+  claim if result is some(step) { settles_at(run, step) }
+
+  :settled(step) = judge(run) else return none
+  step
+}
 
 // An SVG path through one value for each step.
 pub fn line(values: [Int]) -> Text {

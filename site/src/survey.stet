@@ -34,7 +34,7 @@ fn pace(verdict: Verdict) -> Pace? {
 pub fn column(settings: Settings, index: Int) -> List<Pace?> {
   List.filled_by(row_count, row => {
     cell = at_cell(settings, index, row)
-    pace(judge(steer(cell.rig, cell.tuning).run.readings))
+    pace(judge(steer(cell.rig, cell.tuning).run))
   })
 }
 

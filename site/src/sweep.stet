@@ -14,11 +14,11 @@ data Bar { key delay: Delay, peak: Temperature, settles: Bool }
 fn bars(tuning: Tuning) -> List<Bar> {
   var all = List<Bar>()
   for delay in Knob.delay.low..=Knob.delay.high by Knob.delay.step {
-    readings = steer(Rig { delay }, tuning).run.readings
+    run = steer(Rig { delay }, tuning).run
     all.push(Bar {
       delay,
-      peak: target + overshoot(readings),
-      settles: judge(readings) is :settled(_),
+      peak: target + overshoot(run.readings),
+      settles: judge(run) is :settled(_),
     })
   }
 

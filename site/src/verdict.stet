@@ -1,4 +1,5 @@
 // How a run is judged.
+import ./run { Run }
 import ./units { Temperature, degree, steps_per_second }
 
 pub const target = 38 * degree
@@ -16,6 +17,37 @@ pub type Verdict =
   | too_late(step: Int)
   // Outside the band at the end.
   | unsettled
+  // The minute isn't up, so the run could yet leave the band. If it's there now, this says since
+  // which step.
+  | under_way(entered: Int?)
+
+// What "settled" means, in the reader's own numbers. Whatever the page shows of it has a claim in
+// these words, which share no code with `judge`.
+pub spec fn settles(run: Run) -> Bool { holds_from(run, 50 * steps_per_second) }
+
+pub spec fn settles_at(run: Run, step: Int) -> Bool {
+  step <= 50 * steps_per_second and holds_from(run, step) and not holds_from(run, step - 1)
+}
+
+// The run has had its whole minute, and reads from 37°C to 39°C from this step to the very last.
+pub spec fn holds_from(run: Run, first: Int) -> Bool {
+  0 <= first < run.readings.size == 60 * steps_per_second + 1
+    and every step in first..run.readings.size { 37 * degree <= run.readings[step] <= 39 * degree }
+}
+
+// This takes a run and not its readings, so that no caller can leave out some of them, or forget to
+// ask whether the minute is up.
+pub fn judge(run: Run) -> Verdict {
+  claim never panics
+  claim (result is :settled(_)) == settles(run)
+  claim if result is :settled(step) { settles_at(run, step) }
+  claim if result is :too_late(step) { holds_from(run, step) and not holds_from(run, step - 1) }
+  claim (result is :under_way(_)) == (run.readings.size <= 60 * steps_per_second)
+
+  so_far = judge_readings(run.readings)
+  if run.is_over() { return so_far }
+  :under_way(if so_far is :settled(step) | :too_late(step) { step } else { none })
+}
 
 pub fn is_in_band(reading: Temperature) -> Bool {
   claim result == (37 * degree <= reading <= 39 * degree)
@@ -27,7 +59,8 @@ spec fn stays_from(readings: [Temperature], first: Int) -> Bool {
   0 <= first < readings.size and every step in first..readings.size { is_in_band(readings[step]) }
 }
 
-pub fn judge(readings: [Temperature]) -> Verdict {
+// The verdict if these readings were the whole of a run.
+fn judge_readings(readings: [Temperature]) -> Verdict {
   claim never panics
 
   // A run is called settled only if it stays in the band from then on, and no earlier step would

@@ -1,24 +1,24 @@
 fn stay(degrees: Int, steps: Int) -> List<Temperature> { List.filled(steps, degrees * degree) }
 
 test "a run settles at its last entry into the band, and not its first" {
-  expect judge(stay(20, 50) + stay(38, 200) + stay(40, 1) + stay(38, 350)) == :settled(251)
+  expect judge_readings(stay(20, 50) + stay(38, 200) + stay(40, 1) + stay(38, 350)) == :settled(251)
 }
 
 test "one reading outside the band at the very end undoes it" {
-  expect judge(stay(38, 600) + stay(36, 1)) == :unsettled
+  expect judge_readings(stay(38, 600) + stay(36, 1)) == :unsettled
 }
 
 test "the band's edges are inside it, and anything past them isn't" {
-  expect judge(stay(37, 300) + stay(39, 301)) == :settled(0)
+  expect judge_readings(stay(37, 300) + stay(39, 301)) == :settled(0)
   expect not is_in_band(39 * degree + 1) and not is_in_band(37 * degree - 1)
 }
 
 test "a run has to be in the band by 50 seconds" {
-  expect judge(stay(20, 500) + stay(38, 101)) == :settled(500)
-  expect judge(stay(20, 501) + stay(38, 100)) == :too_late(501)
+  expect judge_readings(stay(20, 500) + stay(38, 101)) == :settled(500)
+  expect judge_readings(stay(20, 501) + stay(38, 100)) == :too_late(501)
 }
 
-expect judge([]) == :unsettled
+expect judge_readings([]) == :unsettled
 
 expect overshoot(stay(20, 5) + stay(43, 1) + stay(38, 5)) == 5 * degree
 expect overshoot(stay(30, 5)) == 0
