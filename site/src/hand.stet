@@ -7,7 +7,7 @@ import ./picture { RigPicture }
 import ./plot { Scale }
 import ./rig { Delay, Rig }
 import ./run { Run }
-import ./summary { Summary, summarize }
+import ./summary { invitation, summarize }
 import ./units { percent, steps_per_second }
 import ./words
 
@@ -69,12 +69,6 @@ fn start_over(delay: Delay) {
 }
 
 pub view HandFigure() {
-  invitation = Summary {
-    tone: :neutral,
-    headline: "Open the valve",
-    detail: "The minute starts when you move it. Get into the green band, and stay there.",
-  }
-
   <figure id="hand" class="bench" aria-label="Work the valve by hand">
     <div class="controls">
       <Outcome summary={if @has_begun { summarize(@run) } else { invitation }}/>

@@ -27,12 +27,14 @@ test "a run isn't called settled while it's still going" {
   wait(40s)
   expect outcome(tab, "hand")[0] == "In the band"
   expect not tab.is_visible(css("#hand .settled"))
+  expect tab.is_visible(css("#hand .outcome.neutral"))
+    and tab.count(css("#hand .headline svg")) == 0
   wait(21s)
 
   // The gap of 23 degrees is down to 1 after 187 steps of water, of which the first is step 30.
   expect outcome(tab, "hand")
     == ["Settled at 21.6 s", "It stays in the band from then on. No overshoot."]
-  expect tab.is_visible(css("#hand .settled"))
+  expect tab.is_visible(css("#hand .settled")) and tab.is_visible(css("#hand .outcome.good"))
   expect drawn(tab, "#hand .reading").size == 601
   expect tab.is_disabled("Hot water valve")
 }
@@ -54,6 +56,7 @@ test "leaving the band late loses it" {
   tab.type("Hot water valve", "60")
   tab.click("Let go and skip ahead")
   expect outcome(tab, "hand") == ["Not settled", "It ends 6.1° too hot. Overshoot: 6.1°."]
+  expect tab.is_visible(css("#hand .outcome.bad")) and tab.is_visible(css(".attempts .bad"))
 }
 
 // Holds the valve at one opening, moves it to another at exactly this step, and ends the minute.

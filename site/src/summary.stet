@@ -1,14 +1,53 @@
 // What the page says about a run.
 import ./run { Run }
-import ./units { Temperature }
-import ./verdict { in_tenths, judge, overshoot, target }
+import ./units { Step, Temperature, degree, last_step, steps_per_second }
+import ./verdict { in_tenths, judge, overshoot, settles, settles_at, target }
 import ./words
 
 pub type Tone = neutral | good | bad
 
-pub data Summary { tone: Tone, headline: Text, detail: Text }
+// Only this file can make one, so no figure can word a verdict of its own.
+pub type Summary { pub readonly tone: Tone, pub readonly headline: Text, pub readonly detail: Text }
+
+// What's said before a run by hand has begun.
+pub const invitation = Summary {
+  tone: :neutral,
+  headline: "Open the valve",
+  detail: "The minute starts when you move it. Get into the green band, and stay there.",
+}
+
+// A run that settles is told so, in green and with the very time. No other run is.
+pub spec fn Summary.is_true_of(self, run: Run) -> Bool {
+  if settles(run) {
+    @tone == :good and every step: Step {
+      if settles_at(run, step) { @headline == "Settled at {step / 10}.{step % 10} s" }
+    }
+  } else if run.size() > 60 * steps_per_second {
+    @tone == :bad and @headline == "Not settled"
+  } else {
+    @tone == :neutral and @headline == standing(run.reading(run.size() - 1))
+  }
+}
+
+spec fn standing(latest: Temperature) -> Str {
+  if latest < 37 * degree {
+    "Too cold"
+  } else if latest > 39 * degree {
+    "Too hot"
+  } else {
+    "In the band"
+  }
+}
 
 pub fn summarize(run: Run) -> Summary {
+  claim never panics
+  claim result.is_true_of(run)
+
+  // Nobody is told "Settled" of a shower that's scalding or cold as its chart ends.
+  claim if result.headline.starts_with("Settled") {
+    run.size() == last_step + 1 and (run.reading(last_step) - 38 * degree).abs() <= degree
+  }
+
   now = run.size() - 1
   match judge(run) {
     :settled(step) => Summary {

@@ -1,8 +1,13 @@
 // How the page prints its quantities.
-import ./units { Temperature, percent, steps_per_second }
+import ./units { Step, Temperature, percent, steps_per_second }
 import ./verdict { in_tenths, target }
 
-pub fn seconds(steps: Int) -> Text { "{(F64(steps) / F64(steps_per_second)).to_fixed(1)} s" }
+// A step is a tenth of a second, so the time that's printed is exact.
+pub fn seconds(steps: Step) -> Text {
+  claim result == "{steps / 10}.{steps % 10} s"
+
+  "{tenths(steps * 10 / steps_per_second)} s"
+}
 
 pub fn celsius(reading: Temperature) -> Text { "{tenths(in_tenths(reading))}°C" }
 
