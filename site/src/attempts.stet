@@ -1,10 +1,8 @@
 // The runs that the reader has finished by hand.
+import ./logbook
 import ./rig { Rig }
 import ./run { Run }
-import ./summary { summarize }
 import ./words
-
-const most_listed = 4
 
 var finished: List<Run> = []
 
@@ -14,23 +12,19 @@ pub fn record(run: Run) { @finished.push(run) }
 pub fn latest_on(rig: Rig) -> Run? { @finished.last_where(run => run.rig == rig) }
 
 pub view Attempts() {
-  if not @finished.is_empty() {
+  live rows = logbook.rows(@finished)
+
+  if not @rows.is_empty() {
     <div class="attempts">
       <p class="eyebrow">"Your runs"</p>
       <ol>
-        for i in reverse max(@finished.size - most_listed, 0)..@finished.size {
-          <Attempt number={i + 1} run={@finished[i]}/>
+        for row in @rows {
+          <li>
+            "Run {row.number}, {words.seconds(row.delay)} pipe "
+            <b class="{row.summary.tone.name}">{row.summary.headline}</b>
+          </li>
         }
       </ol>
     </div>
   }
-}
-
-view Attempt(number: Int, run: Run) {
-  live summary = summarize(run)
-
-  <li>
-    "Run {number}, {words.seconds(run.rig.delay)} pipe "
-    <b class="{@summary.tone.name}">{@summary.headline}</b>
-  </li>
 }

@@ -47,3 +47,25 @@ test "the workshop compares the controller with the reader's last run on the sam
   slide(tab, "workshop", "Time in the pipe", 40)
   expect tab.count(css("#workshop path.compared")) == 0
 }
+
+test "a run by hand isn't compared with a controller whose valve or boiler differs" {
+  change = each("Valve opens at most", "Time to open fully", "Boiler")
+  tab = open_tab("/")
+  hold(tab, 70)
+  expect tab.count(css("#workshop path.compared")) == 1
+  if change == "Boiler" {
+    tab.click(css("#workshop [role=switch]"))
+  } else {
+    slide(tab, "workshop", change, 30)
+  }
+
+  expect tab.count(css("#workshop path.compared")) == 0
+}
+
+test "of two runs by hand on one rig, the workshop shows the later" {
+  tab = open_tab("/")
+  hold(tab, 70)
+  tab.click("Start over")
+  hold(tab, 30)
+  expect drawn(tab, "#workshop path.compared") == drawn(tab, "#hand .reading")
+}
