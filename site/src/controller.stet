@@ -62,6 +62,7 @@ pub fn steer(rig: Rig, tuning: Tuning) -> Steered {
   claim follows_terms(result.run, result.terms)
   claim keeps_cap(tuning, result.terms)
   claim never panics
+  claim terminates
 
   var run = Run(rig), history = List<Terms>(), stored = 0
   while not run.is_over() {

@@ -43,11 +43,7 @@ pub view Figure(lesson: Lesson) {
       </div>
       <Experiments lesson={lesson} settings={edit @settings}/>
       if lesson.extra == :sweep {
-        <Sweep
-          tuning={@settings.tuning}
-          chosen={@settings.rig.delay}
-          on.choose={@settings.rig.delay = value}
-        />
+        <Sweep settings={@settings} on.choose={@settings.rig.delay = value}/>
       }
       if lesson.extra != :map { <Formula settings={@settings} shown={lesson.terms}/> }
     </div>

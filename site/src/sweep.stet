@@ -1,32 +1,20 @@
 // A small bar chart of how much one tuning overshoots at every length of pipe.
-import ./controller { Tuning, steer }
-import ./knobs { Knob }
+import ./bars
+import ./knobs { Knob, Settings }
 import ./rig { Delay, Rig }
-import ./units { Temperature, degree }
-import ./verdict { judge, overshoot, target }
+import ./units { degree }
+import ./verdict { target }
 import ./words
 
 // An overshoot of this much fills the chart's height.
 const tallest = 20 * degree
 
-data Bar { key delay: Delay, peak: Temperature, settles: Bool }
+pub view Sweep(settings: Settings, on.choose: Delay) {
+  live chosen = settings.rig.delay
 
-fn bars(tuning: Tuning) -> List<Bar> {
-  var all = List<Bar>()
-  for delay in Knob.delay.low..=Knob.delay.high by Knob.delay.step {
-    run = steer(Rig { delay }, tuning).run
-    all.push(Bar {
-      delay,
-      peak: target + overshoot(run.readings),
-      settles: judge(run) is :settled(_),
-    })
-  }
-
-  all
-}
-
-pub view Sweep(tuning: Tuning, chosen: Delay, on.choose: Delay) {
-  live all = bars(tuning)
+  // The bars don't depend on the pipe that's chosen, so dragging its slider doesn't redo them.
+  live conditions = Settings { ..settings, rig: Rig { ..settings.rig, delay: Knob.delay.low } }
+  live all = bars.at_every_length(@conditions)
 
   <div class="sweep" role="group" aria-label="Overshoot at each pipe length">
     <p class="eyebrow">"Overshoot at each pipe length"</p>
@@ -36,7 +24,7 @@ pub view Sweep(tuning: Tuning, chosen: Delay, on.choose: Delay) {
         <button
           class="plain"
           tabindex="-1"
-          aria-pressed={bar.delay == chosen}
+          aria-pressed={bar.delay == @chosen}
           aria-label="{words.seconds(bar.delay)}: {words.off_target(bar.peak)}"
           on.click={on.choose(bar.delay)}
         >
@@ -45,7 +33,7 @@ pub view Sweep(tuning: Tuning, chosen: Delay, on.choose: Delay) {
             class.settles={bar.settles}
             style.height="{100 * (bar.peak - target) / tallest}%"
           >
-            if bar.delay == chosen { <b>{words.off_target(bar.peak)}</b> }
+            if bar.delay == @chosen { <b>{words.off_target(bar.peak)}</b> }
           </span>
         </button>
       }

@@ -1,10 +1,12 @@
 import test_tabs { css, open_tab }
-import ./helpers { choose }
+import ./controller { Tuning }
+import ./helpers { choose, outcome, slide }
 
 with test_tabs
 
 test "overshoot grows with every length of pipe past three seconds" {
-  peaks = bars(Tuning { present: 300, accumulated: 40, rate: 250 }).map(bar => bar.peak)
+  tuning = Tuning { present: 300, accumulated: 40, rate: 250 }
+  peaks = bars.at_every_length(Settings { tuning }).map(bar => bar.peak)
   expect peaks.size == 15
   for i in 4..15 { expect peaks[i] > peaks[i - 1] }
 }
@@ -22,4 +24,14 @@ test "the bars follow the tuning" {
   tab = open_tab("/")
   choose(tab, "pipe", "Turned down")
   expect tab.texts(css("#pipe .bar b")) == ["0.1°"]
+}
+
+// By a model in floating point, the pipes up to 5.5 s settle, and the longer ones don't.
+test "at every length, the chosen bar is green just when the headline says settled" {
+  tab = open_tab("/")
+  for delay in 10..=80 by 5 {
+    slide(tab, "pipe", "Time in the pipe", delay)
+    expect (tab.count(css("#pipe [aria-pressed=true] .bar.settles")) == 1) == (delay <= 55)
+    expect outcome(tab, "pipe")[0].starts_with("Settled") == (delay <= 55)
+  }
 }
