@@ -62,6 +62,10 @@ spec fn is_true_cell(settings: Settings, column: Column, row: Row, shade: Pace?)
   is_shaded_for(shade, steer(cell.rig, cell.tuning).run)
 }
 
+spec fn is_true_column(settings: Settings, column: Column, cells: [Pace?]) -> Bool {
+  cells.size == row_count and every row, cell in cells { is_true_cell(settings, column, row, cell) }
+}
+
 fn shade(settings: Settings, column: Column, row: Row) -> Pace? {
   claim is_true_cell(settings, column, row, result)
 
@@ -70,12 +74,55 @@ fn shade(settings: Settings, column: Column, row: Row) -> Pace? {
 }
 
 // One pace for each row, from the bottom up.
-pub fn column(settings: Settings, index: Column) -> List<Pace?> {
+fn column(settings: Settings, index: Column) -> List<Pace?> {
   claim never panics
-  claim result.size == row_count
-  claim every row, cell in result { is_true_cell(settings, index, row, cell) }
+  claim is_true_column(settings, index, result)
 
   List.filled_by(row_count, row => shade(settings, index, row))
+}
+
+// The map as far as it's been worked out. The columns from `done` on are left from earlier
+// settings.
+pub type Survey { conditions: Settings, pub readonly columns: List<List<Pace?>>, done: Int }
+  claim 0 <= @done <= @columns.size == column_count
+  claim every index in 0..@done { is_true_column(@conditions, index, @columns[index]) }
+
+pub fn Survey.new() -> Survey {
+  Survey { conditions: Settings {}, columns: List.filled(column_count, []), done: 0 }
+}
+
+// What a map depends on, which is every setting but the two gains that are its axes.
+pub fn conditions(settings: Settings) -> Settings { at_cell(settings, 0, 0) }
+
+// How many columns, from the left, are true of these settings. The rest must be drawn as stale.
+pub fn Survey.fresh(self, settings: Settings) -> Int {
+  claim 0 <= result <= column_count
+  claim every index in 0..result { is_true_column(settings, index, @columns[index]) }
+
+  if @conditions == conditions(settings) { @done } else { 0 }
+}
+
+// Works out one more column, beginning again at the left if the settings have changed.
+pub fn Survey.advance(edit self, settings: Settings) {
+  require @fresh(settings) < column_count
+  claim never panics
+  claim @fresh(settings) == old @fresh(settings) + 1
+
+  index = @fresh(settings)
+  @conditions = conditions(settings)
+  @columns[index] = column(@conditions, index)
+  @done = index + 1
+}
+
+// How many tunings settle. There's no answer until every column is true of these settings.
+pub fn Survey.tally(self, settings: Settings) -> Int? {
+  claim (result is not none) == (@fresh(settings) == column_count)
+  claim if result is some(count) {
+    count == @columns.sum(cells => cells.size - cells.count_of(none))
+  }
+
+  if @fresh(settings) < column_count { return none }
+  @columns.sum(cells => cells.count(cell => cell is not none))
 }
 
 expect pace(:settled(100)) == :quick and pace(:settled(101)) == :fair

@@ -1,26 +1,24 @@
 // A map of which gains settle, on which the reader can pick a tuning.
 import ./knobs { Settings }
-import ./survey { Pace, column_count, gain_per_column, gain_per_row, row_count }
+import ./survey { Pace, Survey, column_count, gain_per_column, gain_per_row, row_count }
 
 // The survey is spread over several frames, so that a slider stays smooth while it's dragged.
 const columns_per_frame = 3
 
 pub view TuningMap(edit settings: Settings) {
-  var columns: List<List<Pace?>> = List.filled(column_count, [])
+  var map = Survey()
+  var is_dragging = false
+  live conditions = survey.conditions(@settings)
 
   // The columns from this one on are left from earlier settings, and are drawn faintly.
-  var surveyed = 0
-  var is_dragging = false
-
-  // The map doesn't depend on the two gains that are its axes.
-  live conditions = survey.at_cell(@settings, 0, 0)
+  live fresh = @map.fresh(@conditions)
 
   task resurvey {
     restart on @conditions
 
-    for index in 0..column_count {
-      @columns[index] = survey.column(@conditions, index)
-      @surveyed = index + 1
+    while @fresh < column_count {
+      index = @fresh
+      @map.advance(@conditions)
       if index % columns_per_frame == 0 { _ = await Window.next_frame() }
     }
   }
@@ -32,7 +30,7 @@ pub view TuningMap(edit settings: Settings) {
   }
 
   <div class="map">
-    <Heading columns={@columns} is_current={@surveyed == column_count}/>
+    <Heading tally={@map.tally(@conditions)}/>
     // The sliders do the same job for the keyboard.
     <div
       class="field"
@@ -49,8 +47,8 @@ pub view TuningMap(edit settings: Settings) {
         role="img"
         aria-label="Which gains settle"
       >
-        for index, paces in @columns key index {
-          <Column index={index} paces={paces} is_stale={index >= @surveyed}/>
+        for index, paces in @map.columns key index {
+          <Column index={index} paces={paces} is_stale={index >= @fresh}/>
         }
       </svg>
       <span
@@ -73,13 +71,11 @@ fn up(gain: Int) -> F64 {
   100.0 * (F64(gain) / F64(gain_per_row) + 0.5) / F64(row_count)
 }
 
-view Heading(columns: List<List<Pace?>>, is_current: Bool) {
-  live settled = columns.sum(paces => paces.count(pace => pace is not none))
-
+view Heading(tally: Int?) {
   <p class="heading">
     <strong>
-      if is_current {
-        "Tunings that settle: {@settled} of {column_count * row_count}"
+      if tally is some(settled) {
+        "Tunings that settle: {settled} of {column_count * row_count}"
       } else {
         "Trying every tuning…"
       }

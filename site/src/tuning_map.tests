@@ -64,6 +64,54 @@ test "the map answers to the boiler's sag" {
   expect heading(tab) == "Tunings that settle: 372 of 861"
 }
 
+test "a survey that's interrupted and then put back ends as it began" {
+  tab = open_tab("/")
+  wait(1s)
+  slide(tab, "workshop", "Accumulation cap", 30)
+  wait(100ms)
+  expect heading(tab) == "Trying every tuning…"
+
+  // Nothing settles under this cap, so all the green that's left is faint.
+  expect tab.count(css(".map .stale rect")) == tab.count(css(".map rect")) > 0
+  slide(tab, "workshop", "Accumulation cap", 101)
+  slide(tab, "workshop", "Present gain", 500)
+  wait(1s)
+  expect heading(tab) == "Tunings that settle: 353 of 861"
+  expect tab.count(css(".map rect")) == 353 and tab.count(css(".map .stale")) == 0
+}
+
+// The shade that the map's key gives to a run with this headline.
+fn shade_for(headline: Str) -> Text? {
+  time = try (try (try headline.strip_prefix("Settled at ")).strip_suffix(" s")).to_float()
+  if time <= 10.0 {
+    "quick"
+  } else if time <= 20.0 {
+    "fair"
+  } else if time <= 35.0 {
+    "slow"
+  } else {
+    "barely"
+  }
+}
+
+test "up a column of the map, each cell agrees with the headline and the mark for its gains" {
+  tab = open_tab("/")
+  wait(1s)
+  slide(tab, "workshop", "Accumulated gain", 39)
+  var seen = Set<Text?>()
+  for row in 0..=20 {
+    slide(tab, "workshop", "Present gain", row * 50)
+    shade = shade_for(outcome(tab, "workshop")[0])
+    cell = ".map rect[x='13'][y='{20 - row}']"
+    expect tab.count(css(cell)) == if shade is none { 0 } else { 1 }
+    if shade is some(name) { expect tab.count(css("{cell}.{name}")) == 1 }
+    expect tab.is_visible(css("#workshop .settled")) == (shade is not none)
+    seen.add(shade)
+  }
+
+  expect seen.size == 5
+}
+
 test "a drag on the map picks gains, moves the ring and leaves the survey alone" {
   tab = open_tab("/")
   wait(1s)
