@@ -24,6 +24,8 @@ fn Side.part(self, value: Int) -> Int {
 data Edges { inner: Int, outer: Int }
 
 fn edges(terms: Terms, term: Term, side: Side) -> Edges {
+  claim never panics
+
   inner = match term {
     :accumulated => 0
     :present => side.part(terms.accumulated)
@@ -38,9 +40,22 @@ fn edges(terms: Terms, term: Term, side: Side) -> Edges {
 pub proof fn bands_add_up(terms: Terms, term: Term) {
   spec above = edges(terms, term, :opening)
   spec below = edges(terms, term, :closing)
-  claim above.outer - above.inner == max(term.of(terms), 0)
-  claim below.outer - below.inner == min(term.of(terms), 0)
+  spec size = match term {
+    :accumulated => terms.accumulated
+    :present => terms.present
+    :rate => terms.rate
+  }
+
+  claim above.outer - above.inner == max(size, 0)
+  claim below.outer - below.inner == min(size, 0)
   claim edges(terms, :rate, :opening).outer + edges(terms, :rate, :closing).outer == terms.sum()
+}
+
+// The stack starts at zero, and no band hides another or leaves a gap.
+pub proof fn bands_touch(terms: Terms, side: Side) {
+  claim edges(terms, :accumulated, side).inner == 0
+  claim edges(terms, :present, side).inner == edges(terms, :accumulated, side).outer
+  claim edges(terms, :rate, side).inner == edges(terms, :present, side).outer
 }
 
 // The outline of a term's band on one side of zero.

@@ -1,8 +1,8 @@
 // The automatic controller, which asks the valve for the sum of three terms.
 import ./rig { Rig }
 import ./run { Run }
-import ./units { Opening, Temperature, cold_supply, degree, hot_supply, last_step, percent }
-import ./units { steps_per_second }
+import ./units { Opening, Temperature, cold_supply, degree, fully_open, hot_supply, last_step }
+import ./units { percent, steps_per_second }
 import ./verdict { target }
 
 // A gain is counted in hundredths, so 250 is a gain of 2.5.
@@ -22,8 +22,12 @@ pub data Tuning {
   cap: Opening? = none,
 }
 
-// What each term asks for at one step, in the units of an Opening. Any of them may be negative.
-pub data Terms { present: Int = 0, accumulated: Int = 0, rate: Int = 0 }
+// What a term asks for, in the units of an Opening. It may be negative. The highest gain would
+// accumulate 361 times the valve's travel in a minute of the widest error, so no run meets this
+// limit.
+pub type Demand = Int where -400 * fully_open <= it <= 400 * fully_open
+
+pub data Terms { present: Demand = 0, accumulated: Demand = 0, rate: Demand = 0 }
 
 pub fn Terms.sum(self) -> Int { @present + @accumulated + @rate }
 
