@@ -1,7 +1,7 @@
 // A run is the history of one minute at the rig. Its fields can only be changed here, so its claims
 // hold whether a hand or a controller is working the valve.
 import ./rig { Rig, soak }
-import ./units { Opening, Temperature, cold_supply, last_step }
+import ./units { Opening, Temperature, cold_supply, fully_open, last_step }
 
 pub type Run {
   pub readonly rig: Rig,
@@ -21,14 +21,23 @@ pub type Run {
 
 // Before a run begins, the valve is shut and everything is cold.
 fn opening_at(openings: [Opening], step: Int) -> Opening {
+  require step < openings.size
+  claim never panics
+
   if step < 0 { 0 } else { openings[step] }
 }
 
 fn reading_at(readings: [Temperature], step: Int) -> Temperature {
+  require step < readings.size
+  claim never panics
+
   if step < 0 { cold_supply } else { readings[step] }
 }
 
 fn water_sent(rig: Rig, openings: [Opening], step: Int) -> Temperature {
+  require step < openings.size
+  claim never panics
+
   rig.mix(step, opening_at(openings, step))
 }
 
@@ -42,9 +51,19 @@ pub fn Run.size(self) -> Int { @readings.size }
 
 pub fn Run.is_over(self) -> Bool { @size() > last_step }
 
-pub fn Run.reading(self, step: Int) -> Temperature { reading_at(@readings, step) }
+pub fn Run.reading(self, step: Int) -> Temperature {
+  require step < @size()
+  claim never panics
 
-pub fn Run.opening(self, step: Int) -> Opening { opening_at(@openings, step) }
+  reading_at(@readings, step)
+}
+
+pub fn Run.opening(self, step: Int) -> Opening {
+  require step < @size()
+  claim never panics
+
+  opening_at(@openings, step)
+}
 
 // The water that left the valve at this step.
 pub fn Run.water(self, step: Int) -> Temperature { water_sent(@rig, @openings, step) }
@@ -75,6 +94,7 @@ pub proof fn never_early(one: Run, other: Run, change: Int, step: Int) {
   require every earlier in 0..change { one.openings[earlier] == other.openings[earlier] }
   require step < change + one.rig.delay and step < min(one.size(), other.size())
   claim one.reading(step) == other.reading(step)
+  claim if step >= 0 { one.readings[step] == other.readings[step] }
 
   if step >= 0 { never_early(one, other, change, step - 1) }
 }
@@ -89,4 +109,19 @@ pub proof fn never_late(narrow: Run, wide: Run, change: Int) {
   claim narrow.readings[change + narrow.rig.delay] < wide.readings[change + narrow.rig.delay]
 
   never_early(narrow, wide, change, change + narrow.rig.delay - 1)
+}
+
+// The valve's limits as the reader would check them, from the chart alone. It's never past its
+// widest, and over no stretch of time does it travel faster than its stroke allows, either way.
+pub proof fn never_beyond_limits(run: Run, from: Int, to: Int) {
+  require 0 <= from <= to < run.size()
+
+  spec valve = run.rig.valve
+  claim 0 <= run.openings[to] <= valve.widest
+  claim (run.openings[to] - run.openings[from]).abs() * valve.stroke <= (to - from) * fully_open
+
+  // It starts from shut, so it can't be far open at the first steps either.
+  claim run.openings[to] * valve.stroke <= (to + 1) * fully_open
+
+  if to > 0 { never_beyond_limits(run, min(from, to - 1), to - 1) }
 }
