@@ -35,3 +35,25 @@ test "the boiler's sag is marked at 25 seconds" {
   plot = tab.bounding_box(css("#cap .temperature .plot"))
   expect (tab.bounding_box(css("#cap span.sag")).x - plot.x - plot.width * 25.0 / 60.0).abs() < 1.0
 }
+
+test "the time that's displayed is the minute that's judged" {
+  tab = open_tab("/")
+  figure = each("hand", "workshop")
+  for chart in ["temperature", "valve"] {
+    box = tab.attribute(css("#{figure} .{chart} svg"), "viewBox") else panic("it has a view box")
+    parts = box.split(' ').list()
+    expect parts[0] == "0" and parts[2] == "600"
+  }
+
+  expect tab.texts(css("#{figure} .time-axis span"))
+    == ["0 s", "10 s", "20 s", "30 s", "40 s", "50 s", "60 s"]
+}
+
+test "the settled mark runs from the moment of settling to the chart's end" {
+  tab = open_tab("/")
+  choose(tab, "limits", "Slow")
+  plot = tab.bounding_box(css("#limits .temperature .plot"))
+  mark = tab.bounding_box(css("#limits .settled"))
+  expect (mark.x - plot.x - plot.width * 36.1 / 60.0).abs() < 0.5
+  expect (mark.x + mark.width - plot.x - plot.width).abs() < 0.5
+}

@@ -1,5 +1,8 @@
 import test_tabs { css, open_tab }
-import ./helpers { choose, drawn, slide }
+import ./controller { Tuning }
+import ./helpers { choose, drawn, outcome, slide }
+import ./rig { Rig }
+import ./valve { Valve }
 
 with test_tabs
 
@@ -53,4 +56,54 @@ test "each figure keeps its own settings" {
   slide(tab, "accumulated", "Present gain", 700)
   expect tab.texts(css("#present .setting")) == ["2.0"]
   expect tab.texts(css("#accumulated .setting")) == ["7.0", "0.10"]
+}
+
+// The workshop has to draw the run that its sliders state, whole, and judge that same run.
+test "with every knob moved, the charts keep the delay, the limits and the meaning of settled" {
+  (present, accumulated, rate, cap, delay, widest, stroke, boiler_sags) = each(
+    (250, 35, 150, 62, 25, 80, 6, true),
+    (1000, 120, 1200, 100, 10, 100, 0, false),
+    (1000, 120, 1200, 100, 80, 30, 30, true),
+    (10, 0, 0, 0, 80, 100, 1, false),
+    (120, 14, 300, 50, 65, 55, 17, false),
+    (700, 90, 40, 75, 15, 93, 3, true),
+  )
+  tab = open_tab("/")
+  slide(tab, "workshop", "Present gain", present)
+  slide(tab, "workshop", "Accumulated gain", accumulated)
+  slide(tab, "workshop", "Rate gain", rate)
+  slide(tab, "workshop", "Accumulation cap", cap)
+  slide(tab, "workshop", "Time in the pipe", delay)
+  slide(tab, "workshop", "Valve opens at most", widest)
+  slide(tab, "workshop", "Time to open fully", stroke)
+  if boiler_sags { tab.click(css("#workshop [role=switch]")) }
+
+  expect tab.texts(css("#workshop .setting"))[3..] == [
+    "{cap}%",
+    "{delay / 10}.{delay % 10} s",
+    "{widest}%",
+    if stroke == 0 { "instant" } else { "{stroke} s" },
+  ]
+
+  rig = Rig { delay, valve: Valve { widest: widest * 100, stroke: stroke * 10 }, boiler_sags }
+  run = steer(rig, Tuning { present, accumulated, rate, cap: cap * 100 }).run
+  openings = drawn(tab, "#workshop .opening")
+  readings = drawn(tab, "#workshop .reading")
+  expect openings == run.openings.map(opening => Int(opening))
+  expect readings == run.readings.map(reading => reading / 1000)
+
+  expect readings[..delay].all(reading => reading == 1500) and run.readings[delay] > 1_500_000
+  expect openings.all(opening => 0 <= opening <= widest * 100)
+  expect every step in 1..=600 { (openings[step] - openings[step - 1]).abs() * stroke <= 1000 }
+
+  var entered = 601
+  while entered > 0 and 3_700_000 <= run.readings[entered - 1] <= 3_900_000 { entered -= 1 }
+  expected = if entered <= 500 {
+    "Settled at {entered / 10}.{entered % 10} s"
+  } else {
+    "Not settled"
+  }
+
+  expect outcome(tab, "workshop")[0] == expected
+  expect tab.is_visible(css("#workshop .settled")) == (entered <= 500)
 }

@@ -121,3 +121,31 @@ test "a cap that's too low leaves the water cold, and the slider's last notch re
   slide(tab, "cap", "Accumulation cap", 101)
   expect tab.texts(css("#cap .setting")) == ["none"] and tab.count(css("#cap line.cap")) == 0
 }
+
+const all_lessons = [present, accumulated, rate, pipe, limits, cap, workshop]
+
+// A slider would snap to its nearest notch, and so state a delay or a limit that the run doesn't
+// have.
+test "every experiment stands exactly on the sliders' notches" {
+  for lesson in all_lessons {
+    for experiment in lesson.experiments {
+      var dialed = Settings {}
+      for knob in Knob.all {
+        position = experiment.settings.get(knob)
+        dialed.set(knob, position)
+        if lesson.knobs.has(knob) { expect (position - knob.low) % knob.step == 0 }
+      }
+
+      expect dialed == experiment.settings
+    }
+  }
+}
+
+test "no figure lets a term move the valve without drawing its band" {
+  for lesson in all_lessons {
+    for knob in [Knob.present, :accumulated, :rate] {
+      is_used = lesson.knobs.has(knob) or lesson.experiments.any(it => it.settings.get(knob) > 0)
+      expect is_used == lesson.terms.any(term => term.name == knob.name)
+    }
+  }
+}

@@ -38,3 +38,26 @@ test "the dial shows how far the valve is open, and how far it can go" {
   expect tab.attribute(css("#limits .opened"), "stroke-dasharray") == "54 360"
   expect tab.attribute(css("#limits .travel"), "stroke-dasharray") == "216 360"
 }
+
+test "at any length of pipe, the spray, the parcels and the shading agree on what's in it" {
+  delay = each(10, 45, 80)
+  tab = open_tab("/")
+  slide(tab, "pipe", "Time in the pipe", delay)
+  cold = "[stroke='rgb(36 112 214)']"
+  for now in [delay - 2, delay - 1, delay, delay + 7] {
+    slide(tab, "pipe", "Time", now)
+    expect tab.count(css("#pipe .parcel{cold}")) == if now == delay - 2 { 1 } else { 0 }
+    expect tab.count(css("#pipe .jet{cold}")) == if now < delay { 5 } else { 0 }
+    expect tab.attribute(css("#pipe rect.in-pipe"), "x") == if now > delay { "7" } else { "0" }
+    expect tab.attribute(css("#pipe rect.in-pipe"), "width") == "{min(now, delay)}"
+  }
+}
+
+// This run first enters the band at 7.8 s.
+test "the sensor turns green in the step that it enters the band" {
+  tab = open_tab("/")
+  slide(tab, "pipe", "Time", 77)
+  expect tab.count(css("#pipe .in-band")) == 0
+  slide(tab, "pipe", "Time", 78)
+  expect tab.count(css("#pipe .in-band")) == 2
+}
