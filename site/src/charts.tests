@@ -1,5 +1,5 @@
 import test_tabs { BrowserTab, css, open_tab }
-import ./helpers { choose, slide }
+import ./helpers { choose, drawn, slide }
 
 with test_tabs
 
@@ -56,4 +56,41 @@ test "the settled mark runs from the moment of settling to the chart's end" {
   mark = tab.bounding_box(css("#limits .settled"))
   expect (mark.x - plot.x - plot.width * 36.1 / 60.0).abs() < 0.5
   expect (mark.x + mark.width - plot.x - plot.width).abs() < 0.5
+}
+
+test "the time axis and the cursor put each moment in its place" {
+  tab = open_tab("/")
+  slide(tab, "rate", "Time", 400)
+  plot = tab.bounding_box(css("#rate .temperature .plot"))
+  for i, label in tab.bounding_boxes(css("#rate .time-axis span")) {
+    expect (label.x + label.width / 2.0 - plot.x - plot.width * F64(i) / 6.0).abs() < 1.0
+  }
+
+  for chart in ["temperature", "valve"] {
+    cursor = tab.bounding_box(css("#rate .{chart} .cursor"))
+    expect (cursor.x - plot.x - plot.width * 4.0 / 6.0).abs() < 1.0
+  }
+}
+
+test "each tick's label is level with the line for its value" {
+  tab = open_tab("/")
+  ticks = [("temperature", "20°", 2000), ("temperature", "50°", 5000), ("valve", "100%", 10_000)]
+  for (chart, label, value) in ticks {
+    tick = tab.bounding_box(css("#pipe .{chart} .tick", text: label))
+    line = middle(tab, "#pipe .{chart} line[y1='-{value}']")
+    expect (tick.y + tick.height / 2.0 - line).abs() < 1.0
+  }
+}
+
+// A line that ran off its chart could hide a scald, or a valve that's past its limit.
+test "the charts have room for the hottest water and the widest valve" {
+  tab = open_tab("/")
+  tab.type("Hot water valve", "100")
+  tab.click("Let go and skip ahead")
+  expect drawn(tab, "#hand .reading").max() == 6499
+  for (chart, line) in [("temperature", "reading"), ("valve", "opening")] {
+    frame = tab.bounding_box(css("#hand .{chart} svg"))
+    path = tab.bounding_box(css("#hand .{line}"))
+    expect frame.y <= path.y and path.y + path.height <= frame.y + frame.height
+  }
 }

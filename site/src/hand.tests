@@ -131,6 +131,17 @@ test "starting over, or changing the pipe, empties the run and shuts the valve" 
   expect drawn(tab, "#hand .reading") == [] and tab.value("Hot water valve") == "0"
 }
 
+test "starting over keeps the pipe that was chosen" {
+  tab = open_tab("/")
+  tab.click("7.0 s")
+  tab.type("Hot water valve", "100")
+  tab.click("Start over")
+  tab.type("Hot water valve", "100")
+  tab.click("Let go and skip ahead")
+  expect tab.texts(css("#hand [aria-pressed=true]")) == ["7.0 s"]
+  expect drawn(tab, "#hand .reading").find_where(value => value != 1500) == 70
+}
+
 test "choosing the same pipe again doesn't lose the run" {
   tab = open_tab("/")
   tab.type("Hot water valve", "80")

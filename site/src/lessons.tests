@@ -84,7 +84,9 @@ test "a narrow valve stays under its limit, and overshoots more" {
 
 test "a slow valve stays under its speed, and winds the accumulated term up past 100%" {
   tab = open_tab("/")
+  perfect = drawn(tab, "#limits .reading")
   slide(tab, "limits", "Time to open fully", 20)
+  expect drawn(tab, "#limits path.compared") == perfect
   expect tab.texts(css("#limits [aria-pressed=true]")) == ["Slow"]
   expect outcome(tab, "limits")
     == ["Settled at 36.1 s", "It stays in the band from then on. Overshoot: 14.0°."]

@@ -1,5 +1,5 @@
 import test_tabs { css, open_tab, wait }
-import ./helpers { drawn, slide }
+import ./helpers { choose, drawn, slide }
 
 with test_tabs
 
@@ -60,4 +60,14 @@ test "the sensor turns green in the step that it enters the band" {
   expect tab.count(css("#pipe .in-band")) == 0
   slide(tab, "pipe", "Time", 78)
   expect tab.count(css("#pipe .in-band")) == 2
+}
+
+test "the hot supply cools in the step that the boiler sags" {
+  tab = open_tab("/")
+  choose(tab, "cap", "Bad day")
+  hottest = css("#cap .water[stroke='rgb(208 38 32)']:not(.parcel)")
+  slide(tab, "cap", "Time", 249)
+  expect tab.count(hottest) == 1
+  slide(tab, "cap", "Time", 250)
+  expect tab.count(hottest) == 0
 }

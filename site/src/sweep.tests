@@ -14,6 +14,7 @@ test "overshoot grows with every length of pipe past three seconds" {
 test "a bar has the height of its overshoot, and chooses its pipe" {
   tab = open_tab("/")
   expect tab.count(css("#pipe .bar.settles")) == 10
+  expect tab.texts(css("#pipe .axis > span")) == ["1.0 s", "settlesdoesn't", "8.0 s"]
   tab.click("5.0 s: 9.5°")
   expect tab.texts(css("#pipe .setting")) == ["5.0 s"]
   expect tab.texts(css("#pipe .bar b")) == ["9.5°"]

@@ -19,6 +19,8 @@ test "the map shows which tunings settle, and how soon" {
   // band there, and here, where the valve moves in hundredths of a percent, it's 0.0002 outside.
   expect ["quick", "fair", "slow", "barely"].map(pace => tab.count(css(".map rect.{pace}")))
     == [3, 76, 177, 97]
+  expect ["quick", "fair", "slow", "barely"].map(pace => tab.texts(css(".map .key.{pace}"))[0])
+    == ["10 s", "20 s", "35 s", "50 s"]
 
   // The quick ones have a present gain of 3, and accumulated gains from 0.36 to 0.42.
   for x in 12..=14 {
