@@ -24,31 +24,52 @@ These are proved, for every run, whether a hand or a controller works the valve.
   one rig whose openings first differ at some step, by however little. Their readings are the same
   until exactly that many steps later, when the wider one reads warmer. (`run.stet`)
 - **The valve never moves beyond its limits.** It's never less than shut or past its widest, and
-  never moves faster than its stroke allows. Within those limits it gets as near as it can to what
-  it's asked. (`run.stet`, `valve.stet`)
-- **A run is called settled only if it stays in the band for the rest of the displayed time.** The
-  step that's given is the first from which it stays between 37°C and 39°C, and every run that's
-  there for its last ten seconds is called settled. (`verdict.stet`)
+  over no stretch of time does it move faster than its stroke allows. Within those limits it gets as
+  near as it can to what it's asked. (`run.stet`, `valve.stet`)
+- **A run is called settled only if it stays in the band for the rest of the displayed time.** It
+  has to have had its whole minute, and to read from 37°C to 39°C at every step of the last ten
+  seconds. Every such run is called settled, at the first step from which it stays there.
+  (`verdict.stet`)
 
-So are these.
+The last of those is also proved of what's worked out for each place that says it.
 
-- A controller's run lasts the whole minute, and can't panic. Only the sum of its three terms moves
-  the valve, and the accumulated term never passes its cap. (`controller.stet`)
-- Each band is worked out to be as thick as its term, and the bands add up to what the valve is
-  asked for, short of numbers that overflow 64 bits. (`bands.stet`)
+| | |
+|-|-|
+| The headline | It's "Settled at" the right time, in the good tone, just when the run settles. Any other finished run is "Not settled". One that's still going is "Too cold", "Too hot" or "In the band", by its latest reading. (`summary.stet`) |
+| The chart's mark | There is one just when the run settles, and it's at that step. (`plot.stet`) |
+| The list of runs | It has the last four, newest first, each with its own number, pipe and headline. (`logbook.stet`) |
+| The bars | There's one for each notch of the pipe's slider. It's marked as settling just when the run with that pipe, and the figure's other settings, settles. Its peak is that run's overshoot. (`bars.stet`) |
+| The map | A cell is shaded just when the run with its two gains, and every other setting as the reader has it, settles. Its shade is the quickest whose time it meets. Cells left from other settings never pass as current, and the count is given only once there are none. (`survey.stet`) |
+
+These are proved too.
+
+- A controller's run lasts the whole minute, and can't panic or hang. Only the sum of its three terms
+  moves the valve, and the accumulated term never passes its cap. (`controller.stet`)
+- Each band's edges are as far apart as its term is large. The bands stack from zero with no gap or
+  overlap, and add up to what the valve is asked for. (`bands.stet`)
 - The overshoot is the hottest reading's distance above 38°C. A reading that's rounded for show is
   inside the band just when the exact one is. (`verdict.stet`)
-- Setting a knob gives it that value, and moves no other. (`knobs.stet`)
+- Setting a knob puts its slider at that position, and moves no other. (`knobs.stet`)
 
 ## What's only tested
 
+The proofs stop at the views, since no claim can say what a view draws.
+
+- That each view gives the proved functions the right run or settings, and draws their answers. Page
+  tests read back the headline, mark, list, bars and map, with runs by hand that miss settling by a
+  single step at either end. They also read back the lines, bands, axes and pipe. Their figures were
+  worked out by hand or by a separate model.
+- That a slider's position and label mean the delay, limit or gain that the run has, and that the
+  charts span the minute that's judged.
 - That the terms and the temperatures are the right sizes. Runs with generated settings are
   compared, step by step, with a textbook loop in floating point.
-- All that the page draws and says, including that it gives the proved rules the right run, and
-  doesn't call a run by hand settled before its minute is up. Page tests read back the verdicts,
-  lines, bands, pipe, bars and map. Their figures were worked out by hand or by a separate model.
+- The sentence under a headline, and how temperatures and percentages are printed.
 - The outcome of each suggested experiment, and that each challenge can be met.
-- Pausing, hidden tabs, interrupted drags, and fitting a phone.
+- Real time, pausing, hidden tabs, interrupted drags, and fitting a phone.
+
+That a slider's position is in range, that a run isn't advanced past its minute, and that a finished
+map isn't advanced, are checked on every call. Nothing checks the style sheets' colors, or which icon
+a headline has.
 
 ## Choices where the brief was silent
 
@@ -58,6 +79,9 @@ So are these.
   run would count whenever the minute happened to end as it crossed the band.
 - The valve has two limits, how far it opens and how fast. The first alone gives only a little
   overshoot, since it also limits how hot the water can get.
+- The valve moves in whole hundredths of a percent, rounded down so as to keep its speed limit. So
+  it can take up to 0.6 s longer to open fully than its slider says.
+- While the map is being redone, the cells from earlier settings stay, drawn faintly.
 - The rate term looks at the sensor and not at the target, so it gives no kick at the first step.
 - The valve's chart shows −65% to 150%, and cuts off bands beyond that. The numbers under it aren't cut.
 
@@ -68,7 +92,7 @@ All of it is in site/src, with each file's tests and styles beside it.
 | | |
 |-|-|
 | The rules | `units`, `valve`, `rig`, `run`, `controller`, `verdict` |
-| What's worked out for show | `bands`, `plot`, `pipework`, `survey`, `summary`, `words` |
+| What's worked out for show | `bands`, `plot`, `pipework`, `survey`, `bars`, `summary`, `logbook`, `words` |
 | The essay | `app`, `essay`, `lessons`, `knobs` |
 | The figures | `hand`, `attempts`, `figure`, `picture`, `charts`, `replay`, `working`, `formula`, `outcome`, `sweep`, `tuning_map` |
 
