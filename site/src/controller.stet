@@ -70,8 +70,13 @@ pub fn steer(rig: Rig, tuning: Tuning) -> Steered {
 
   var run = Run(rig), history = List<Terms>(), stored = 0
   while not run.is_over() {
+    // There's one entry in the history for each step.
     invariant run.rig == rig and run.size() == history.size
+
+    // What's claimed of the whole run holds of the steps so far.
     invariant follows_terms(run, history) and keeps_cap(tuning, history)
+
+    // The total grows too slowly to overflow, or to leave a Demand's range.
     invariant stored.abs() <= run.size() * most_stored_per_step
 
     reading = run.next_reading()
