@@ -98,6 +98,13 @@ test "a slow valve stays under its speed, and winds the accumulated term up past
   expect openings[warm + 5] > openings[warm]
 }
 
+// This run settles with a tenth of a second to spare, so a valve that's 1% too slow spoils it.
+test "a valve that takes 23 seconds to open is judged as one" {
+  tab = open_tab("/")
+  slide(tab, "limits", "Time to open fully", 23)
+  expect outcome(tab, "limits")[0] == "Settled at 49.9 s"
+}
+
 test "a snug cap cures the windup, but needs room for a sagging boiler" {
   tab = open_tab("/")
   wound_up = drawn(tab, "#cap .reading")
