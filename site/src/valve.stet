@@ -25,6 +25,11 @@ pub fn Valve.follow(self, from: Opening, asked: Int) -> Opening {
     if @allows(from, other) { (result - asked).abs() <= (other - asked).abs() }
   }
 
+  // It's no slower than its stroke says, either. Unless it has reached its goal or a stop, it has
+  // moved at that speed, to within one part in a thousand.
+  claim result == asked.clamp(0, @widest)
+    or (result - from).abs() * @stroke * 1000 >= fully_open * 999
+
   reach = if @stroke == 0 { fully_open } else { fully_open / @stroke }
   asked.clamp(max(from - reach, 0), min(from + reach, @widest))
 }
