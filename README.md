@@ -25,7 +25,8 @@ These are proved, for every run, whether a hand or a controller works the valve.
   until exactly that many steps later, when the wider one reads warmer. (`run.stet`)
 - **The valve never moves beyond its limits.** It's never less than shut or past its widest, and
   over no stretch of time does it move faster than its stroke allows. Within those limits it gets as
-  near as it can to what it's asked. (`run.stet`, `valve.stet`)
+  near as it can to what it's asked, and a slow valve moves at its stated speed to within one part
+  in a thousand. (`run.stet`, `valve.stet`)
 - **A run is called settled only if it stays in the band for the rest of the displayed time.** It
   has to have had its whole minute, and to read from 37°C to 39°C at every step of the last ten
   seconds. Every such run is called settled, at the first step from which it stays there.
@@ -79,8 +80,6 @@ a headline has.
   run would count whenever the minute happened to end as it crossed the band.
 - The valve has two limits, how far it opens and how fast. The first alone gives only a little
   overshoot, since it also limits how hot the water can get.
-- The valve moves in whole hundredths of a percent, rounded down so as to keep its speed limit. So
-  it can take up to 0.6 s longer to open fully than its slider says.
 - While the map is being redone, the cells from earlier settings stay, drawn faintly.
 - The rate term looks at the sensor and not at the target, so it gives no kick at the first step.
 - The valve's chart shows −65% to 150%, and cuts off bands beyond that. The numbers under it aren't cut.

@@ -1,7 +1,7 @@
 // How the three terms are stacked as bands. Those that open the valve pile up from zero, and those
 // that close it hang below.
 import ./controller { Terms }
-import ./plot
+import ./plot { hundredths_open }
 
 // The accumulated term is nearest to zero, so that its cap is a level line.
 pub type Term = accumulated | present | rate
@@ -61,13 +61,13 @@ pub proof fn bands_touch(terms: Terms, side: Side) {
 // The outline of a term's band on one side of zero.
 pub fn outline(history: [Terms], term: Term, side: Side) -> Text {
   band = history.map(terms => edges(terms, term, side))
-  plot.area(band.map(it => it.outer), band.map(it => it.inner))
+  plot.area(band.map(it => hundredths_open(it.outer)), band.map(it => hundredths_open(it.inner)))
 }
 
 test "a term that changes sign moves to the other stack" {
   history = [
-    Terms { accumulated: 40, present: 9, rate: -2 },
-    Terms { accumulated: 41, present: -5, rate: -3 },
+    Terms { accumulated: 4000, present: 900, rate: -200 },
+    Terms { accumulated: 4100, present: -500, rate: -300 },
   ]
   expect outline(history, :present, :opening) == "M0 -49L1 -41L1 -41L0 -40Z"
   expect outline(history, :present, :closing) == "M0 0L1 5L1 0L0 0Z"

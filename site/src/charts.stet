@@ -1,9 +1,9 @@
 // The charts of a run. Their lines are in an SVG that stretches to fit, and their labels are HTML,
 // so that text keeps its size on any screen.
-import ./plot { Scale, across, hundredths }
+import ./plot { Scale, across, hundredths, hundredths_open }
 import ./rig { sag_step }
 import ./run { Run }
-import ./units { Opening, Temperature, fully_open, last_step, percent, steps_per_second }
+import ./units { Opening, Temperature, fully_open, last_step, steps_per_second }
 import ./verdict { band_high, band_low, target }
 
 // Another run to compare with, which is drawn as a dashed line.
@@ -83,7 +83,7 @@ pub view ValveChart(run: Run, now: Int, scale: Scale, cap: Opening? = none, chil
         role="img"
         aria-label="The valve's opening over the minute"
       >
-        for tick in valve_ticks { <Rule value={tick * percent}/> }
+        for tick in valve_ticks { <Rule value={tick * 100}/> }
         <rect
           class="in-pipe"
           x={@sent}
@@ -92,14 +92,16 @@ pub view ValveChart(run: Run, now: Int, scale: Scale, cap: Opening? = none, chil
           height={scale.high - scale.low}
         />
         children()
-        if @widest < fully_open { <Rule class="limit widest" value={@widest}/> }
-        if cap is some(level) { <Rule class="limit cap" value={level}/> }
-        <path class="opening" d={plot.line(run.openings.map(opening => Int(opening)))}/>
+        if @widest < fully_open {
+          <Rule class="limit widest" value={hundredths_open(@widest)}/>
+        }
+        if cap is some(level) { <Rule class="limit cap" value={hundredths_open(level)}/> }
+        <path class="opening" d={plot.line(run.openings.map(opening => hundredths_open(opening)))}/>
       </svg>
       for tick in valve_ticks {
-        <span class="tick" style.top="{scale.down(tick * percent)}%">"{tick}%"</span>
+        <span class="tick" style.top="{scale.down(tick * 100)}%">"{tick}%"</span>
       }
-      <Cursor now={now} down={scale.down(run.opening(now))}/>
+      <Cursor now={now} down={scale.down(hundredths_open(run.opening(now)))}/>
     </div>
   </div>
 }

@@ -3,8 +3,8 @@ import ./verdict { judge }
 
 test "the first step asks for each gain times the 23 degrees that are missing" {
   steered = steer(Rig {}, Tuning { present: 200, accumulated: 50, rate: 300 })
-  expect steered.terms[0] == Terms { present: 4600, accumulated: 115, rate: 0 }
-  expect steered.run.openings[0] == 4715
+  expect steered.terms[0] == Terms { present: 460_000, accumulated: 11_500, rate: 0 }
+  expect steered.run.openings[0] == 471_500
 }
 
 test "the rate term is silent until the water arrives" {
@@ -12,7 +12,7 @@ test "the rate term is silent until the water arrives" {
   expect steered.terms[29].rate == 0
 
   // Water at 38 degrees warms the sensor by 23/6 of a degree a second, and 3 times that is 11.5.
-  expect steered.terms[30].rate / 10 == -114
+  expect steered.terms[30].rate / 1000 == -114
 }
 
 test "a capped term starts to unwind as soon as the water is too hot" {
@@ -44,18 +44,19 @@ fn expect_textbook(rig: Rig, tuning: Tuning) {
     sensor += slope * 0.1
     integral += F64(tuning.accumulated) / 100.0 * (38.0 - sensor) * 0.1
     if tuning.cap is some(cap) {
-      integral = integral.clamp(F64(-cap) / 100.0, F64(cap) / 100.0)
+      integral = integral.clamp(F64(-cap) / 10_000.0, F64(cap) / 10_000.0)
     }
 
     asked = (F64(tuning.present) * (38.0 - sensor) - F64(tuning.rate) * slope) / 100.0 + integral
     reach = if rig.valve.stroke == 0 { 100.0 } else { 100.0 / F64(rig.valve.stroke) }
-    expected = asked.clamp(valve - reach, valve + reach).clamp(0.0, F64(rig.valve.widest) / 100.0)
+    expected =
+      asked.clamp(valve - reach, valve + reach).clamp(0.0, F64(rig.valve.widest) / 10_000.0)
 
-    valve = F64(run.openings[step]) / 100.0
-    expect (F64(run.readings[step]) / 100_000.0 - sensor).abs() < 0.001
+    valve = F64(run.openings[step]) / 10_000.0
+    expect (F64(run.readings[step]) / 10_000_000.0 - sensor).abs() < 0.000_01
 
-    // The sensor rounds down by up to 0.0006 degrees, and the accumulated term adds that up.
-    expect (valve - expected).abs() < 0.05 + 0.0006 * F64(tuning.accumulated) / 100.0 * 60.0
+    // The sensor rounds down by up to 0.000006 degrees, and the accumulated term adds that up.
+    expect (valve - expected).abs() < 0.0005 + 0.000_006 * F64(tuning.accumulated) / 100.0 * 60.0
     hot = if rig.boiler_sags and step >= 250 { 55.0 } else { 65.0 }
     pipe.push(15.0 + (hot - 15.0) * valve / 100.0)
   }

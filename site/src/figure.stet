@@ -13,11 +13,11 @@ import ./replay { Replay }
 import ./summary { summarize }
 import ./sweep { Sweep }
 import ./tuning_map { TuningMap }
-import ./units { Step, percent, steps_per_second }
+import ./units { Step, steps_per_second }
 import ./working { Working }
 
 // There's room beyond the valve's travel, to show a controller that asks for too much.
-const valve_scale = Scale { low: -65 * percent, high: 150 * percent }
+const valve_scale = Scale { low: -6500, high: 15_000 }
 
 pub view Figure(lesson: Lesson) {
   var settings = lesson.experiments[0].settings

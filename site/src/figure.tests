@@ -2,6 +2,7 @@ import test_tabs { css, open_tab }
 import ./controller { Tuning }
 import ./helpers { choose, drawn, outcome, slide }
 import ./rig { Rig }
+import ./units { degree, percent }
 import ./valve { Valve }
 
 with test_tabs
@@ -85,19 +86,21 @@ test "with every knob moved, the charts keep the delay, the limits and the meani
     if stroke == 0 { "instant" } else { "{stroke} s" },
   ]
 
-  rig = Rig { delay, valve: Valve { widest: widest * 100, stroke: stroke * 10 }, boiler_sags }
-  run = steer(rig, Tuning { present, accumulated, rate, cap: cap * 100 }).run
+  rig = Rig { delay, valve: Valve { widest: widest * percent, stroke: stroke * 10 }, boiler_sags }
+  run = steer(rig, Tuning { present, accumulated, rate, cap: cap * percent }).run
   openings = drawn(tab, "#workshop .opening")
   readings = drawn(tab, "#workshop .reading")
-  expect openings == run.openings.map(opening => Int(opening))
-  expect readings == run.readings.map(reading => reading / 1000)
+  expect openings == run.openings.map(opening => opening / 100)
+  expect readings == run.readings.map(reading => reading / 100_000)
 
-  expect readings[..delay].all(reading => reading == 1500) and run.readings[delay] > 1_500_000
+  expect readings[..delay].all(reading => reading == 1500) and run.readings[delay] > 15 * degree
   expect openings.all(opening => 0 <= opening <= widest * 100)
-  expect every step in 1..=600 { (openings[step] - openings[step - 1]).abs() * stroke <= 1000 }
+  expect every step in 1..=600 {
+    (run.openings[step] - run.openings[step - 1]).abs() * stroke <= 10 * percent
+  }
 
   var entered = 601
-  while entered > 0 and 3_700_000 <= run.readings[entered - 1] <= 3_900_000 { entered -= 1 }
+  while entered > 0 and 37 * degree <= run.readings[entered - 1] <= 39 * degree { entered -= 1 }
   expected = if entered <= 500 {
     "Settled at {entered / 10}.{entered % 10} s"
   } else {

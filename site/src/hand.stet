@@ -92,11 +92,7 @@ pub view HandFigure() {
     <div class="display">
       <RigPicture run={@run} now={@now}/>
       <TemperatureChart run={@run} now={@now} ceiling={56}/>
-      <ValveChart
-        run={@run}
-        now={@now}
-        scale={Scale { low: -8 * percent, high: 108 * percent }}
-      ></ValveChart>
+      <ValveChart run={@run} now={@now} scale={Scale { low: -800, high: 10_800 }}></ValveChart>
       <TimeAxis/>
     </div>
   </figure>

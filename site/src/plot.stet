@@ -1,7 +1,7 @@
 // The geometry of the charts. In a chart's SVG, x is the step, and y is minus the value in
 // hundredths of a degree or of a percent, so that larger values are higher.
 import ./run { Run }
-import ./units { Step, Temperature, degree, last_step }
+import ./units { Step, Temperature, degree, last_step, percent }
 import ./verdict { judge, settles, settles_at }
 
 // The values at the bottom and the top of a chart, in hundredths.
@@ -18,6 +18,9 @@ pub fn Scale.down(self, value: Int) -> F64 {
 pub fn across(step: Int) -> F64 { 100.0 * F64(step) / F64(last_step) }
 
 pub fn hundredths(reading: Temperature) -> Int { reading * 100 / degree }
+
+// The same for an opening, or for what a term asks of the valve.
+pub fn hundredths_open(opening: Int) -> Int { opening / (percent / 100) }
 
 // The step from which the chart is marked "settled", if it has that mark.
 pub fn settled_mark(run: Run) -> Step? {

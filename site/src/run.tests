@@ -23,8 +23,8 @@ test "a valve at 46% brings the sensor to 38 degrees, 63% of the way in six seco
   expect run.water(0) == 38 * degree
 
   // 38 - 23 * (59/60)^60 is 29.610.
-  expect run.readings[89] / 1000 == 2960
-  expect run.readings[last_step] / 1000 == 3799
+  expect run.readings[89] / 100_000 == 2960
+  expect run.readings[last_step] / 100_000 == 3799
 }
 
 test "a boiler's sag takes as long to arrive as a valve change does" {
@@ -37,6 +37,6 @@ test "a boiler's sag takes as long to arrive as a valve change does" {
 
 test "a slow, narrow valve ramps up and then stops" {
   run = opened(Rig { valve: Valve { widest: 60 * percent, stroke: 200 } }, 0, 500 * percent)
-  expect run.openings[..3] == [50, 100, 150]
-  expect run.openings[118] == 5950 and run.openings[119..].all(opening => opening == 6000)
+  expect run.openings[..3] == [5000, 10_000, 15_000]
+  expect run.openings[118] == 595_000 and run.openings[119..].all(opening => opening == 600_000)
 }

@@ -14,11 +14,8 @@ test "the map shows which tunings settle, and how soon" {
   tab = open_tab("/")
   wait(1s)
   expect heading(tab) == "Tunings that settle: 353 of 861"
-
-  // Floats give 178 and 96. With gains of 2.5 and 0.84, a late swing stays 0.003 degrees inside the
-  // band there, and here, where the valve moves in hundredths of a percent, it's 0.0002 outside.
   expect ["quick", "fair", "slow", "barely"].map(pace => tab.count(css(".map rect.{pace}")))
-    == [3, 76, 177, 97]
+    == [3, 76, 178, 96]
   expect ["quick", "fair", "slow", "barely"].map(pace => tab.texts(css(".map .key.{pace}"))[0])
     == ["10 s", "20 s", "35 s", "50 s"]
 

@@ -7,12 +7,13 @@ pub const steps_per_second = 10
 pub const last_step = 60 * steps_per_second
 
 // One degree Celsius.
-pub const degree = 100_000
+pub const degree = 10_000_000
 pub const cold_supply = 15 * degree
 pub const hot_supply = 65 * degree
 
-// One percent of the valve's travel.
-pub const percent = 100
+// One percent of the valve's travel. A slow valve moves a whole number of units a step, so they
+// have to be fine enough for that to be its stated speed.
+pub const percent = 10_000
 pub const fully_open = 100 * percent
 
 pub type Step = Int where 0 <= it <= last_step

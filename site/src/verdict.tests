@@ -23,5 +23,5 @@ expect judge_readings([]) == :unsettled
 expect overshoot(stay(20, 5) + stay(43, 1) + stay(38, 5)) == 5 * degree
 expect overshoot(stay(30, 5)) == 0
 
-expect in_tenths(3_804_999) == 380 and in_tenths(3_805_000) == 381
-expect in_tenths(3_900_001) == 391 and in_tenths(3_699_999) == 369
+expect in_tenths(380_499_999) == 380 and in_tenths(380_500_000) == 381
+expect in_tenths(390_000_001) == 391 and in_tenths(369_999_999) == 369

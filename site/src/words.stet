@@ -24,6 +24,6 @@ pub fn percentage(opening: Int) -> Text {
 fn tenths(count: Int) -> Text { "{count / 10}.{count % 10}" }
 
 expect seconds(0) == "0.0 s" and seconds(307) == "30.7 s"
-expect celsius(3_796_000) == "38.0°C" and celsius(3_902_000) == "39.1°C"
-expect off_target(2_654_000) == "11.5°" and off_target(3_902_000) == "1.1°"
-expect percentage(4650) == "47%" and percentage(-1149) == "−11%" and percentage(-49) == "0%"
+expect celsius(379_600_000) == "38.0°C" and celsius(390_200_000) == "39.1°C"
+expect off_target(265_400_000) == "11.5°" and off_target(390_200_000) == "1.1°"
+expect percentage(465_000) == "47%" and percentage(-114_999) == "−11%" and percentage(-4999) == "0%"
