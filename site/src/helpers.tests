@@ -13,6 +13,13 @@ pub fn drawn(tab: BrowserTab, selector: Str) -> List<Int> {
   points.map(point => -(point.cut(' ').1?.to_int() else panic("{point} isn't a point")))
 }
 
+// The values at the bottom and the top of a chart, in hundredths.
+pub fn range_shown(tab: BrowserTab, chart: Str) -> (Int, Int) {
+  box = tab.attribute(css("{chart} svg"), "viewBox") else panic("{chart} has no view box")
+  parts = box.split(' ').list().map(part => part.to_int() else panic("{part} isn't a number"))
+  (-parts[1] - parts[3], -parts[1])
+}
+
 pub fn choose(tab: BrowserTab, figure: Str, label: Str) {
   tab.click(css("#{figure} button", text: label))
 }

@@ -1,5 +1,5 @@
 import test_tabs { css, open_tab }
-import ./helpers { choose, drawn, outcome, slide }
+import ./helpers { choose, drawn, outcome, range_shown, slide }
 
 with test_tabs
 
@@ -103,6 +103,14 @@ test "a valve that takes 23 seconds to open is judged as one" {
   tab = open_tab("/")
   slide(tab, "limits", "Time to open fully", 23)
   expect outcome(tab, "limits")[0] == "Settled at 49.9 s"
+}
+
+test "with a valve that's too small, the violet band is seen to keep growing" {
+  tab = open_tab("/")
+  slide(tab, "limits", "Valve opens at most", 30)
+  violet = drawn(tab, "#limits .band.accumulated[data-side=opening]")[600]
+  expect violet / 100 == 245
+  expect violet <= range_shown(tab, "#limits .valve").1
 }
 
 test "a snug cap cures the windup, but needs room for a sagging boiler" {
