@@ -1,5 +1,7 @@
 import test_tabs { BrowserTab, css, open_tab }
-import ./helpers { choose, drawn, slide }
+import ./helpers { choose, drawn, range_shown, slide }
+import ./knobs { Knob }
+import ./lessons { Lesson }
 
 with test_tabs
 
@@ -92,5 +94,36 @@ test "the charts have room for the hottest water and the widest valve" {
     frame = tab.bounding_box(css("#hand .{chart} svg"))
     path = tab.bounding_box(css("#hand .{line}"))
     expect frame.y <= path.y and path.y + path.height <= frame.y + frame.height
+  }
+}
+
+// Whatever is cut off at a chart's edge looks as if it had stopped there.
+fn expect_nothing_cut_off(tab: BrowserTab, lesson: Lesson) {
+  for chart in ["#{lesson.id} .temperature", "#{lesson.id} .valve"] {
+    (low, high) = range_shown(tab, chart)
+    for i in 1..=tab.count(css("{chart} path")) {
+      values = drawn(tab, "{chart} path:nth-of-type({i})")
+      expect values.size > 600 and values.all(value => low <= value <= high)
+    }
+  }
+}
+
+test "every line and band fits its chart, in each experiment and at each end of each slider" {
+  set_time_limit(120s)
+  lesson = each(
+    lessons.present, lessons.accumulated, lessons.rate, lessons.pipe, lessons.limits, lessons.cap,
+    lessons.workshop,
+  )
+  tab = open_tab("/")
+  for experiment in lesson.experiments {
+    choose(tab, lesson.id, experiment.label)
+    expect_nothing_cut_off(tab, lesson)
+  }
+
+  for knob in lesson.knobs.filter(knob => knob != Knob.sag) {
+    for position in [knob.low, knob.high] {
+      slide(tab, lesson.id, knob.label, position)
+      expect_nothing_cut_off(tab, lesson)
+    }
   }
 }
