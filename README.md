@@ -47,7 +47,8 @@ These are proved too.
 - A controller's run lasts the whole minute, and can't panic or hang. Only the sum of its three terms
   moves the valve, and the accumulated term never passes its cap. (`controller.stet`)
 - Each band's edges are as far apart as its term is large. The bands stack from zero with no gap or
-  overlap, and add up to what the valve is asked for. (`bands.stet`)
+  overlap, and add up to what the valve is asked for. The scale that's worked out for their chart
+  has room for all of them. (`bands.stet`)
 - The overshoot is the hottest reading's distance above 38°C. A reading that's rounded for show is
   inside the band just when the exact one is. (`verdict.stet`)
 - Setting a knob puts its slider at that position, and moves no other. (`knobs.stet`)
@@ -82,7 +83,7 @@ a headline has.
   overshoot, since it also limits how hot the water can get.
 - While the map is being redone, the cells from earlier settings stay, drawn faintly.
 - The rate term looks at the sensor and not at the target, so it gives no kick at the first step.
-- The valve's chart shows −65% to 150%, and cuts off bands beyond that. The numbers under it aren't cut.
+- The valve's chart shows −65% to 150%, and more when the bands need it.
 
 ## The code
 

@@ -1,7 +1,7 @@
 // How the three terms are stacked as bands. Those that open the valve pile up from zero, and those
 // that close it hang below.
 import ./controller { Terms }
-import ./plot { hundredths_open }
+import ./plot { Scale, hundredths_open }
 
 // The accumulated term is nearest to zero, so that its cap is a level line.
 pub type Term = accumulated | present | rate
@@ -62,6 +62,34 @@ pub proof fn bands_touch(terms: Terms, side: Side) {
 pub fn outline(history: [Terms], term: Term, side: Side) -> Text {
   band = history.map(terms => edges(terms, term, side))
   plot.area(band.map(it => hundredths_open(it.outer)), band.map(it => hundredths_open(it.inner)))
+}
+
+// The valve's chart always has room beyond its travel, so that it holds still for most runs.
+const usual_scale = Scale { low: -6500, high: 15_000 }
+const margin = 1000
+
+// A scale for the valve's chart. A band that was cut off would look as if it had a cap.
+pub fn scale(history: [Terms]) -> Scale {
+  claim never panics
+  claim result.low < 0 and result.high > 10_000
+  claim every terms in history {
+    every term: Term, side: Side {
+      result.low < hundredths_open(edges(terms, term, side).outer) < result.high
+    }
+  }
+
+  lowest = history.map(terms => edges(terms, :rate, :closing).outer).min() else 0
+  highest = history.map(terms => edges(terms, :rate, :opening).outer).max() else 0
+  Scale {
+    low: min(usual_scale.low, hundredths_open(lowest) - margin),
+    high: max(usual_scale.high, hundredths_open(highest) + margin),
+  }
+}
+
+test "the scale grows only for a stack that needs it" {
+  expect scale([Terms { accumulated: 900_000, present: 500_000, rate: -550_000 }]) == usual_scale
+  expect scale([Terms { accumulated: 900_000, present: 800_000 }, Terms { rate: -700_000 }])
+    == Scale { low: -8000, high: 18_000 }
 }
 
 test "a term that changes sign moves to the other stack" {

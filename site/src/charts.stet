@@ -61,12 +61,11 @@ pub view TemperatureChart(run: Run, now: Int, ceiling: Int, ghost: Ghost? = none
   </div>
 }
 
-const valve_ticks = [0, 50, 100]
-
 // The valve's opening, with `children` drawn behind it. The shaded stretch before the cursor is the
 // part whose water is still in the pipe.
 pub view ValveChart(run: Run, now: Int, scale: Scale, cap: Opening? = none, children: view()) {
   live sent = max(now - run.rig.delay, 0)
+  live ticks = plot.percent_ticks(scale)
   live widest = run.rig.valve.widest
 
   <div class="chart valve">
@@ -83,7 +82,7 @@ pub view ValveChart(run: Run, now: Int, scale: Scale, cap: Opening? = none, chil
         role="img"
         aria-label="The valve's opening over the minute"
       >
-        for tick in valve_ticks { <Rule value={tick * 100}/> }
+        for tick in @ticks { <Rule value={tick * 100}/> }
         <rect
           class="in-pipe"
           x={@sent}
@@ -98,7 +97,7 @@ pub view ValveChart(run: Run, now: Int, scale: Scale, cap: Opening? = none, chil
         if cap is some(level) { <Rule class="limit cap" value={hundredths_open(level)}/> }
         <path class="opening" d={plot.line(run.openings.map(opening => hundredths_open(opening)))}/>
       </svg>
-      for tick in valve_ticks {
+      for tick in @ticks {
         <span class="tick" style.top="{scale.down(tick * 100)}%">"{tick}%"</span>
       }
       <Cursor now={now} down={scale.down(hundredths_open(run.opening(now)))}/>

@@ -127,3 +127,18 @@ test "every line and band fits its chart, in each experiment and at each end of 
     }
   }
 }
+
+test "on a phone, the valve's labels stay apart and level with their lines as its scale grows" {
+  tab = open_tab("/")
+  tab.resize(360, 700)
+  choose(tab, "workshop", "Nightmare")
+  slide(tab, "workshop", "Valve opens at most", 30)
+  for gain in [40, 70, 120] {
+    slide(tab, "workshop", "Accumulated gain", gain)
+    labels = tab.bounding_boxes(css("#workshop .valve .tick"))
+    expect every i in 1..labels.size { labels[i - 1].y - labels[i].y >= 14.0 }
+  }
+
+  tick = tab.bounding_box(css("#workshop .valve .tick", text: "400%"))
+  expect (tick.y + tick.height / 2.0 - middle(tab, "#workshop line[y1='-40000']")).abs() < 1.0
+}

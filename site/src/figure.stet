@@ -8,7 +8,6 @@ import ./knobs { Knob, Settings }
 import ./lessons { Lesson }
 import ./outcome { Outcome }
 import ./picture { RigPicture }
-import ./plot { Scale }
 import ./replay { Replay }
 import ./summary { summarize }
 import ./sweep { Sweep }
@@ -16,13 +15,11 @@ import ./tuning_map { TuningMap }
 import ./units { Step, steps_per_second }
 import ./working { Working }
 
-// There's room beyond the valve's travel, to show a controller that asks for too much.
-const valve_scale = Scale { low: -6500, high: 15_000 }
-
 pub view Figure(lesson: Lesson) {
   var settings = lesson.experiments[0].settings
   var now: Step = 5 * steps_per_second
   live steered = steer(@settings.rig, @settings.tuning)
+  live valve_scale = bands.scale(@steered.terms)
   live ghost = if lesson.extra == :map {
     hand_run(@settings)
   } else {
@@ -55,7 +52,7 @@ pub view Figure(lesson: Lesson) {
       }
       <Replay now={edit @now}>
         <TemperatureChart run={@steered.run} now={@now} ceiling={lesson.ceiling} ghost={@ghost}/>
-        <ValveChart run={@steered.run} now={@now} scale={valve_scale} cap={@settings.tuning.cap}>
+        <ValveChart run={@steered.run} now={@now} scale={@valve_scale} cap={@settings.tuning.cap}>
           for term in lesson.terms { <Band term={term} history={@steered.terms}/> }
         </ValveChart>
         <TimeAxis/>

@@ -10,8 +10,12 @@ pub data Scale { low: Int, high: Int }
 pub fn Scale.view_box(self) -> Text { "0 {-@high} {last_step} {@high - @low}" }
 
 // How far down the chart a value is, in percent.
-pub fn Scale.down(self, value: Int) -> F64 {
-  100.0 * F64(@high - value.clamp(@low, @high)) / F64(@high - @low)
+pub fn Scale.down(self, value: Int) -> F64 { 100.0 * F64(@high - value) / F64(@high - @low) }
+
+// The percentages to label on the valve's chart. More than six gaps would crowd them on a phone.
+pub fn percent_ticks(scale: Scale) -> List<Int> {
+  gap = [50, 100, 200].first_where(gap => scale.high - scale.low <= 6 * gap * 100) else 500
+  List.filled_by(scale.high.ceil_div(gap * 100), i => i * gap)
 }
 
 // How far across the chart a step is, in percent.
@@ -54,3 +58,5 @@ expect line([]) == ""
 expect line([1500, 1620, -40]) == "M0 -1500L1 -1620L2 40"
 expect Scale { low: -50, high: 150 }.view_box() == "0 -150 600 200"
 expect Scale { low: -50, high: 150 }.down(100) == 25.0
+expect percent_ticks(Scale { low: -6500, high: 15_000 }) == [0, 50, 100]
+expect percent_ticks(Scale { low: -6500, high: 28_000 }) == [0, 100, 200]
