@@ -67,3 +67,14 @@ test "a pointer that strays over the charts leaves a replay alone, and a press s
   tab.click(css("#present .scrubber"))
   expect tab.name_of(css(replay)) == "Replay from the start" and 299 <= step(tab) <= 301
 }
+
+test "a finger that scrolls the page by the charts leaves a replay playing" {
+  tab = open_tab("/")
+  tab.resize(360, 700)
+  tab.click(css(replay))
+  scrubber = css("#present .scrubber")
+  tab.finger_down(scrubber, 250.0, 200.0)
+  tab.finger_move(scrubber, 250.0, 50.0)
+  tab.finger_up()
+  expect tab.name_of(css(replay)) == "Stop" and step(tab) < 100
+}
