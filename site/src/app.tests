@@ -26,6 +26,22 @@ test "on a phone, the display keeps its height and its keys as the settings chan
   expect not tab.overflows_horizontally(css(".title"))
 }
 
+test "a finger that only scrolls the page changes nothing, whichever picture it starts on"
+    with test_tabs {
+  picture = css(each("#hand .rig", "#pipe .scrubber", "#pipe .bars", ".map .field"))
+  drift = each(0.0, 30.0)
+  tab = open_tab("/")
+  tab.resize(360, 700)
+  wait(1s)
+  before = tab.screen()
+  tab.finger_down(picture, 200.0, 60.0)
+  top = tab.bounding_box(picture).y
+  tab.finger_move(picture, 200.0 + drift, -140.0)
+  tab.finger_up()
+  expect tab.bounding_box(picture).y < top
+  expect tab.screen() == before
+}
+
 test "nothing that a reader does at random breaks the page" with test_tabs {
   set_time_limit(120s)
   tab = open_tab("/")
