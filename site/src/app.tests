@@ -28,18 +28,24 @@ test "on a phone, the display keeps its height and its keys as the settings chan
 
 test "a finger that only scrolls the page changes nothing, whichever picture it starts on"
     with test_tabs {
-  picture = css(each("#hand .rig", "#pipe .scrubber", "#pipe .bars", ".map .field"))
-  drift = each(0.0, 30.0)
+  set_time_limit(120s)
   tab = open_tab("/")
   tab.resize(360, 700)
-  wait(1s)
+  wait(500ms)
   before = tab.screen()
-  tab.finger_down(picture, 200.0, 60.0)
-  top = tab.bounding_box(picture).y
-  tab.finger_move(picture, 200.0 + drift, -140.0)
-  tab.finger_up()
-  expect tab.bounding_box(picture).y < top
-  expect tab.screen() == before
+  for picture in ["#hand .rig", "#pipe .scrubber", "#pipe .bars", ".map .field"].map(
+    it => css(it)
+  ) {
+    // Straight up, and then back down at a slant.
+    for (x, y) in [(200.0, -140.0), (230.0, 260.0)] {
+      tab.finger_down(picture, 200.0, 60.0)
+      top = tab.bounding_box(picture).y
+      tab.finger_move(picture, x, y)
+      tab.finger_up()
+      expect (tab.bounding_box(picture).y - top).abs() > 100.0
+      expect tab.screen() == before
+    }
+  }
 }
 
 test "nothing that a reader does at random breaks the page" with test_tabs {

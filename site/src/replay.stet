@@ -8,10 +8,16 @@ const speed = 3
 const steps_per_ms = F64(speed * steps_per_second) / 1000.0
 const longest_frame_ms = 250.0
 
+// A finger has to go this many pixels sideways before it counts as a drag.
+const shortest_drag = 8.0
+
 // `children` are the charts. Pointing at them moves `now`, and so do the button and the slider
 // below them.
 pub view Replay(edit now: Step, children: view()) {
   var is_playing = false
+
+  // Where a finger landed, for as long as it might only be scrolling the page.
+  var landing: (F64, F64)? = none
 
   task play {
     run while @is_playing
@@ -32,6 +38,15 @@ pub view Replay(edit now: Step, children: view()) {
     @now = step
   }
 
+  fn follow_finger(event: PointerEvent) {
+    if @landing is some((x, y)) {
+      if (event.x - x).abs() < max((event.y - y).abs(), shortest_drag) { return }
+      @landing = none
+    }
+
+    go_to(step_under(event))
+  }
+
   fn toggle() {
     if not @is_playing { @now = 0 }
     @is_playing = not @is_playing
@@ -41,8 +56,13 @@ pub view Replay(edit now: Step, children: view()) {
     children()
     <div
       class="scrubber"
-      on.pointerdown={go_to(step_under(event))}
-      on.pointermove={if not @is_playing { go_to(step_under(event)) }}
+      on.pointerdown={
+        if event.touch { @landing = (event.x, event.y) } else { go_to(step_under(event)) }
+      }
+      on.pointermove={
+        if event.touch { follow_finger(event) } else if not @is_playing { go_to(step_under(event)) }
+      }
+      on.pointerup={if event.touch { go_to(step_under(event)) }}
     ></div>
   </div>
   <div class="transport">

@@ -78,3 +78,19 @@ test "a finger that scrolls the page by the charts leaves a replay playing" {
   tab.finger_up()
   expect tab.name_of(css(replay)) == "Stop" and step(tab) < 100
 }
+
+test "a tap or a sideways drag stops a replay, and picks the moment" {
+  tab = open_tab("/")
+  scrubber = css("#present .scrubber")
+  tab.click(css(replay))
+  tab.tap(scrubber)
+  expect tab.name_of(css(replay)) == "Replay from the start" and 299 <= step(tab) <= 301
+
+  quarter = tab.bounding_box(scrubber).width / 4.0
+  tab.click(css(replay))
+  tab.finger_down(scrubber, quarter, 50.0)
+  tab.finger_move(scrubber, 3.0 * quarter, 60.0)
+  expect tab.name_of(css(replay)) == "Replay from the start" and 449 <= step(tab) <= 451
+  tab.finger_move(scrubber, quarter, 50.0)
+  expect 149 <= step(tab) <= 151
+}
