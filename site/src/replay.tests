@@ -1,4 +1,4 @@
-import test_tabs { BrowserTab, css, open_tab, wait }
+import test_tabs { BrowserTab, css, open_tab, role, wait }
 import ./helpers { choose, slide }
 
 with test_tabs
@@ -93,4 +93,13 @@ test "a tap or a sideways drag stops a replay, and picks the moment" {
   expect tab.name_of(css(replay)) == "Replay from the start" and 449 <= step(tab) <= 451
   tab.finger_move(scrubber, quarter, 50.0)
   expect 149 <= step(tab) <= 151
+}
+
+test "the keyboard is told the replay's speed, and nothing is told to a mouse alone" {
+  tab = open_tab("/")
+  tab.press_in(css("#present .transport input"), "shift+tab")
+  wait(500ms)
+  expect tab.is_focused(css(replay))
+  expect tab.texts(role(:tooltip)) == ["Replay at 3 times life speed"]
+  expect tab.count(css("main [title]")) == 0
 }
