@@ -96,7 +96,7 @@ All of it is in site/src, with each file's tests and styles beside it.
 | The essay | `app`, `essay`, `lessons`, `knobs` |
 | The figures | `hand`, `attempts`, `figure`, `picture`, `charts`, `replay`, `working`, `formula`, `outcome`, `sweep`, `tuning_map` |
 
-It uses Stet's look and icons, and the browser's own sliders. Of Stet's other parts, it leaves
+It uses Stet's look, icons and tooltips, and the browser's own sliders. Of Stet's other parts, it leaves
 widgets/range_slider since each slider has one thumb, widgets/tabs since the experiments are presets
-of which none may be chosen, widgets/tooltips since a reading has to stay in view on a touch screen,
-and extra/zoomable since a drag on the map picks a tuning. It has no tables.
+of which none may be chosen, and extra/zoomable since a drag on the map picks a tuning. The
+charts' readings aren't tooltips, since they have to stay in view on a touch screen. It has no tables.

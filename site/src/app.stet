@@ -1,3 +1,4 @@
+import widgets/tooltips
 import ./essay
 import ./hand { HandFigure }
 
@@ -22,4 +23,5 @@ view Page() {
     <essay.Workshop/>
     <essay.Ending/>
   </main>
+  <tooltips.Tooltips/>
 }

@@ -1,6 +1,7 @@
 // The essay's words, with its figures between them.
 import ./figure { Figure }
 import ./lessons
+import ./replay
 
 view Chapter(kicker: Str, title: Str, children: view()) {
   <section class="prose">
@@ -41,7 +42,8 @@ pub view Present() {
     </p>
     <p>
       "The figure shows its whole minute at once. Point at the charts to see any moment, or press "
-      "play. The water ends up too cold, so do the obvious thing, and turn the gain up."
+      "play to watch it at {replay.speed} times life speed. The water ends up too cold, so do the "
+      "obvious thing, and turn the gain up."
     </p>
   </Chapter>
   <Figure lesson={lessons.present}/>

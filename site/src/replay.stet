@@ -4,7 +4,7 @@ import ./units { Step, last_step, steps_per_second }
 import ./words
 
 // A replay runs this many times faster than life.
-const speed = 3
+pub const speed = 3
 const steps_per_ms = F64(speed * steps_per_second) / 1000.0
 const longest_frame_ms = 250.0
 
@@ -69,7 +69,7 @@ pub view Replay(edit now: Step, children: view()) {
     <button
       class="icon small"
       aria-label={if @is_playing { "Stop" } else { "Replay from the start" }}
-      title="Replay at {speed} times life speed"
+      data-tip="Replay at {speed} times life speed"
       on.click={toggle()}
     >
       <Icon name={if @is_playing { icons.square } else { icons.play }}/>
