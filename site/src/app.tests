@@ -26,6 +26,21 @@ test "on a phone, the display keeps its height and its keys as the settings chan
   expect not tab.overflows_horizontally(css(".title"))
 }
 
+test "on a phone, a slider stays under the finger that's moving it" with test_tabs {
+  tab = open_tab("/")
+  tab.resize(360, 700)
+  height = tab.bounding_box(css("#workshop .display")).height
+  slide(tab, "workshop", "Valve opens at most", 30)
+  slide(tab, "workshop", "Present gain", 1000)
+  expect tab.bounding_box(css("#workshop .display")).height == height
+}
+
+test "on a small phone, the dashed line's key can be read to its end" with test_tabs {
+  tab = open_tab("/")
+  tab.resize(320, 600)
+  expect not tab.overflows_horizontally(css("#accumulated .title"))
+}
+
 test "a finger that only scrolls the page changes nothing, whichever picture it starts on"
     with test_tabs {
   set_time_limit(120s)
