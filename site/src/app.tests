@@ -1,4 +1,4 @@
-import test_tabs { css, open_tab, wait }
+import test_tabs { BrowserTab, css, open_tab, wait }
 import ./helpers { choose, slide }
 
 test "the page has its title" with test_tabs {
@@ -39,6 +39,37 @@ test "on a small phone, the dashed line's key can be read to its end" with test_
   tab = open_tab("/")
   tab.resize(320, 600)
   expect not tab.overflows_horizontally(css("#accumulated .title"))
+}
+
+// How tall each figure's display is, at widths on either side of each change in the layout.
+fn display_heights(tab: BrowserTab) -> List<List<F64>> {
+  [320, 360, 480, 490, 866, 1088, 1090].map(width => {
+    tab.resize(width, 700)
+    expect not tab.overflows_horizontally(css("html, .title"))
+    tab.bounding_boxes(css(".display")).map(box => box.height)
+  })
+}
+
+test "at any width, the longest numbers and keys fit, and move nothing" with test_tabs {
+  set_time_limit(120s)
+  tab = open_tab("/")
+  heights = display_heights(tab)
+  tab.type("Hot water valve", "100")
+  tab.click("Let go and skip ahead")
+  for (figure, experiment) in [("present", "Fierce"), ("rate", "Jumpy"), ("limits", "Slow")] {
+    choose(tab, figure, experiment)
+  }
+
+  expect display_heights(tab) == heights
+  slide(tab, "workshop", "Valve opens at most", 30)
+  slide(tab, "workshop", "Present gain", 1000)
+  slide(tab, "workshop", "Accumulated gain", 120)
+  slide(tab, "workshop", "Rate gain", 1200)
+  for (cap, step) in [(100, 30), (101, 600)] {
+    slide(tab, "workshop", "Accumulation cap", cap)
+    slide(tab, "workshop", "Time", step)
+    expect display_heights(tab) == heights
+  }
 }
 
 test "a finger that only scrolls the page changes nothing, whichever picture it starts on"
