@@ -22,3 +22,7 @@
 @media (max-width: 68rem) {
   .working { min-height: 3.2rem; font-size: 0.75rem; }
 }
+
+@media (max-width: 30rem) {
+  .working { min-height: 4.6rem; }
+}
