@@ -65,13 +65,12 @@ The proofs stop at the views, since no claim can say what a view draws.
   charts span the minute that's judged.
 - That the terms and the temperatures are the right sizes. Runs with generated settings are
   compared, step by step, with a textbook loop in floating point.
-- The sentence under a headline, and how temperatures and percentages are printed.
+- A headline's icon and the sentence under it, and how temperatures and percentages are printed.
 - The outcome of each suggested experiment, and that each challenge can be met.
 - Real time, pausing, hidden tabs, interrupted drags, and fitting a phone.
 
 That a slider's position is in range, that a run isn't advanced past its minute, and that a finished
-map isn't advanced, are checked on every call. Nothing checks the style sheets' colors, or which icon
-a headline has.
+map isn't advanced, are checked on every call. Nothing checks the style sheets' colors.
 
 ## Choices where the brief was silent
 

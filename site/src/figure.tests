@@ -52,6 +52,17 @@ test "the three bands, the working and the formula tell the same story" {
   expect drawn(tab, "#rate .opening")[30] == 2849 + 6725 - 1456
 }
 
+test "a settled run's headline has a tick, and any other finished run's has a cross" {
+  tab = open_tab("/")
+
+  // Beside its circle, a tick is one stroke and a cross is two.
+  for (experiment, strokes) in [("A touch", 1), ("Jumpy", 2)] {
+    choose(tab, "rate", experiment)
+    icon = tab.attribute(css("#rate .headline path"), "d") else panic("it has an icon")
+    expect icon.bytes.count(byte => byte == 'M') == 1 + strokes
+  }
+}
+
 test "each figure keeps its own settings" {
   tab = open_tab("/")
   slide(tab, "accumulated", "Present gain", 700)
