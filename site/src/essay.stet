@@ -158,10 +158,13 @@ pub view Cap() {
 pub view Workshop() {
   <Chapter kicker="Your turn" title="Find the island">
     <p>
-      "Here is every knob at once, and a map. Each point on it is a whole minute's run, with a "
+      "Here is every knob at once, and a map. Each square on it is a whole minute's run, with a "
       "different pair of gains. The green ones settle. Everywhere else is too timid or too wild."
     </p>
-    <p>"Pick a point to try it. Then lengthen the pipe, and watch the island sink."</p>
+    <p>
+      "Pick a square to try it. The sliders can also stop between squares, so near the shore, go by "
+      "the verdict on your own run. Then lengthen the pipe, and watch the island sink."
+    </p>
   </Chapter>
   <Figure lesson={lessons.workshop}/>
 }

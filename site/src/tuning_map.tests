@@ -111,6 +111,17 @@ test "up a column of the map, each cell agrees with the headline and the mark fo
   expect seen.size == 5
 }
 
+test "gains between two squares are judged by their own run, though the ring is on green" {
+  tab = open_tab("/")
+  wait(1s)
+  slide(tab, "workshop", "Present gain", 30)
+  slide(tab, "workshop", "Accumulated gain", 16)
+
+  // The nearest square has gains of 0.5 and 0.15.
+  expect tab.count(css(".map rect.slow[x='5'][y='19']")) == 1
+  expect outcome(tab, "workshop")[0] == "Not settled"
+}
+
 test "a drag on the map picks gains, moves the ring and leaves the survey alone" {
   tab = open_tab("/")
   wait(1s)
