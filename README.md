@@ -16,6 +16,16 @@ It's written in Stet, whose pages are experimental. It has only been tried in Ch
     stet test --thorough --scripts    # some of the tests need Chromium
     stet release                      # writes the site to site/dist
 
+## Questions for the owner
+
+- **Should the workshop's two gain sliders stop only on the map's squares?** They're finer than the
+  map, so near the island's shore the ring can be on green while the headline rightly says "Not
+  settled". The essay says to go by the headline. Coarser sliders would end that, but "As tuned"
+  is between squares and would have to move.
+- **Should the page keep what a reader has done?** A reload loses her runs and tunings, an
+  experiment's button replaces her tuning, and choosing another pipe ends a run by hand. None of
+  them asks first or can be undone. It could save them in the browser, and offer an undo.
+
 ## The rules that it keeps
 
 These are proved, for every run, whether a hand or a controller works the valve.
@@ -47,10 +57,10 @@ These are proved too.
 - A controller's run lasts the whole minute, and can't panic or hang. Only the sum of its three terms
   moves the valve, and the accumulated term never passes its cap. (`controller.stet`)
 - Each band's edges are as far apart as its term is large. The bands stack from zero with no gap or
-  overlap, and add up to what the valve is asked for. The scale that's worked out for their chart
-  has room for all of them. (`bands.stet`)
-- The overshoot is the hottest reading's distance above 38°C. A reading that's rounded for show is
-  inside the band just when the exact one is. (`verdict.stet`)
+  overlap, and add up to what the valve is asked for. The scale that's worked out for their
+  chart has room for all of them. (`bands.stet`)
+- The overshoot is the hottest reading's distance above 38°C. A reading that's rounded to tenths
+  is inside the band just when the exact one is. (`verdict.stet`)
 - Setting a knob puts its slider at that position, and moves no other. (`knobs.stet`)
 
 ## What's only tested
@@ -67,7 +77,7 @@ The proofs stop at the views, since no claim can say what a view draws.
   compared, step by step, with a textbook loop in floating point.
 - A headline's icon and the sentence under it, and how temperatures and percentages are printed.
 - The outcome of each suggested experiment, and that each challenge can be met.
-- Real time, pausing, hidden tabs, interrupted drags, and fitting a phone.
+- Real time, pausing, hidden tabs, interrupted drags, scrolling by touch, and fitting a phone.
 
 That a slider's position is in range, that a run isn't advanced past its minute, and that a finished
 map isn't advanced, are checked on every call. Nothing checks the style sheets' colors.
@@ -95,7 +105,8 @@ All of it is in site/src, with each file's tests and styles beside it.
 | The essay | `app`, `essay`, `lessons`, `knobs` |
 | The figures | `hand`, `attempts`, `figure`, `picture`, `charts`, `replay`, `working`, `formula`, `outcome`, `sweep`, `tuning_map` |
 
-It uses Stet's look, icons and tooltips, and the browser's own sliders. Of Stet's other parts, it leaves
-widgets/range_slider since each slider has one thumb, widgets/tabs since the experiments are presets
-of which none may be chosen, and extra/zoomable since a drag on the map picks a tuning. The
-charts' readings aren't tooltips, since they have to stay in view on a touch screen. It has no tables.
+It uses Stet's look, icons and tooltips, and the browser's own sliders. Of Stet's other parts, it
+leaves widgets/range_slider since each slider has one thumb, widgets/tabs since the experiments are
+presets of which none may be chosen, and extra/zoomable since a drag on the map picks a tuning. The
+charts' readings aren't tooltips, since they have to stay in view on a touch screen. It has no
+tables.
