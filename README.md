@@ -16,15 +16,17 @@ It's written in Stet, whose pages are experimental. It has only been tried in Ch
     stet test --thorough --scripts    # some of the tests need Chromium
     stet release                      # writes the site to site/dist
 
-## Questions for the owner
+## Scalds, strength and the margin
 
-- **Should the workshop's two gain sliders stop only on the map's squares?** They're finer than the
-  map, so near the island's shore the ring can be on green while the headline rightly says "Not
-  settled". The essay says to go by the headline. Coarser sliders would end that, but "As tuned"
-  is between squares and would have to move.
-- **Should the page keep what a reader has done?** A reload loses her runs and tunings, an
-  experiment's button replaces her tuning, and choosing another pipe ends a run by hand. None of
-  them asks first or can be undone. It could save them in the browser, and offer an undo.
+- A run **scalds** if the sensor ever reads above 43°C. It's **safe** if it settles and never
+  scalds. Nothing shows any other run as safe. A scald doesn't change whether or when a run settles.
+- A reading prints above 43.0°C, and an overshoot above 5.0°, just when the exact one is above.
+- The **strength**, from ×0.2 to ×3.0 by tenths, multiplies all three gains exactly, and leaves the
+  cap alone. The pipe's delay, the valve's limits and "settled" are the same at every strength.
+- The **margin** is a strip with a cell for each strength, and a line that sums it up. If her run is
+  safe, that gives the unbroken stretch of safe strengths around hers. Otherwise it gives the
+  nearest safe one, the lower on a tie, or says that there's none. Every strength that it calls
+  safe, or sends her to, gives a safe run when she picks it.
 
 ## The rules that it keeps
 
@@ -93,6 +95,10 @@ map isn't advanced, are checked on every call. Nothing checks the style sheets' 
 - While the map is being redone, the cells from earlier settings stay, drawn faintly.
 - The rate term looks at the sensor and not at the target, so it gives no kick at the first step.
 - The valve's chart shows −65% to 150%, and more when the bands need it.
+
+The owner has decided two more. The workshop's gain sliders are finer than the map, so near the
+island's shore the ring can be on green for a run that isn't safe, and the essay says to go by the
+headline. And the page saves nothing, and has no undo.
 
 ## The code
 
