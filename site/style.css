@@ -9,6 +9,7 @@
   --plot: light-dark(#faf8f4, #191817);
   --target: light-dark(#17773f, #5fd18d);
   --hot: light-dark(#c2361f, #ff8a70);
+  --scald: light-dark(#8f5f00, #f0c648);
   --cold: light-dark(#2069c4, #6fb1ff);
   /* The room to the left of a chart, for its scale. */
   --gutter: 2.6rem;

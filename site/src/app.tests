@@ -72,6 +72,17 @@ test "at any width, the longest numbers and keys fit, and move nothing" with tes
   }
 }
 
+test "beside the charts, the sliders hold still under the longest verdicts" with test_tabs {
+  tab = open_tab("/")
+  height = tab.bounding_box(css("#pipe .outcome")).height
+  choose(tab, "limits", "Slow")
+  choose(tab, "pipe", "Longest")
+  slide(tab, "present", "Present gain", 1000)
+  slide(tab, "workshop", "Time to open fully", 24)
+  expect tab.has_text(css("#workshop .detail"), "for only the last")
+  expect tab.bounding_boxes(css(".outcome")).all(box => box.height == height)
+}
+
 test "a finger that only scrolls the page changes nothing, whichever picture it starts on"
     with test_tabs {
   set_time_limit(120s)

@@ -52,7 +52,7 @@ test "the three bands, the working and the formula tell the same story" {
   expect drawn(tab, "#rate .opening")[30] == 2849 + 6725 - 1456
 }
 
-test "a settled run's headline has a tick, and any other finished run's has a cross" {
+test "a safe run's headline has a tick, and one that doesn't settle has a cross" {
   tab = open_tab("/")
 
   // Beside its circle, a tick is one stroke and a cross is two.
@@ -61,6 +61,17 @@ test "a settled run's headline has a tick, and any other finished run's has a cr
     icon = tab.attribute(css("#rate .headline path"), "d") else panic("it has an icon")
     expect icon.bytes.count(byte => byte == 'M') == 1 + strokes
   }
+}
+
+test "a run that settled but scalded has a warning sign, and no tick" {
+  tab = open_tab("/")
+  icon = css("#pipe .headline path")
+  tick = tab.attribute(icon, "d")
+  choose(tab, "pipe", "Longest")
+  cross = tab.attribute(icon, "d")
+  choose(tab, "pipe", "Longer")
+  expect tab.count(icon) == 1 and not [tick, cross].has(tab.attribute(icon, "d"))
+  expect tab.is_visible(css("#pipe .outcome.caution"))
 }
 
 test "each figure keeps its own settings" {
@@ -112,8 +123,9 @@ test "with every knob moved, the charts keep the delay, the limits and the meani
 
   var entered = 601
   while entered > 0 and 37 * degree <= run.readings[entered - 1] <= 39 * degree { entered -= 1 }
+  ending = if run.readings.any(reading => reading > 43 * degree) { ", but scalded" } else { "" }
   expected = if entered <= 500 {
-    "Settled at {entered / 10}.{entered % 10} s"
+    "Settled at {entered / 10}.{entered % 10} s{ending}"
   } else {
     "Not settled"
   }

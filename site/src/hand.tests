@@ -55,7 +55,8 @@ test "leaving the band late loses it" {
   wait(45s)
   tab.type("Hot water valve", "60")
   tab.click("Let go and skip ahead")
-  expect outcome(tab, "hand") == ["Not settled", "It ends 6.1° too hot. Overshoot: 6.1°."]
+  expect outcome(tab, "hand")
+    == ["Not settled", "It ends 6.1° too hot. Overshoot: 6.1°. Scalded at 55.4 s."]
   expect tab.is_visible(css("#hand .outcome.bad")) and tab.is_visible(css(".attempts .bad"))
 }
 
@@ -102,6 +103,34 @@ test "a run that enters the band at 50 seconds is settled, and one a step later 
   tab = open_tab("/")
   finish_with_move(tab, 0, step, 46)
   expect verdicts(tab) == (headline, headline, is_marked)
+}
+
+test "a scald is told from its first step, until the run is started over" {
+  tab = open_tab("/")
+  tab.set_frame_rate(10)
+  tab.type("Hot water valve", "100")
+  wait(7s)
+  while drawn(tab, "#hand .reading").size <= 77 { wait(50ms) }
+  expect outcome(tab, "hand") == ["Too hot", "The sensor reads 4.7° too hot."]
+  while drawn(tab, "#hand .reading").size <= 78 { wait(50ms) }
+  expect outcome(tab, "hand") == ["Too hot", "The sensor reads 5.1° too hot. Scalded at 7.8 s."]
+  tab.type("Hot water valve", "0")
+  wait(15s)
+  expect outcome(tab, "hand")[0] == "Too cold"
+  expect outcome(tab, "hand")[1].ends_with("too cold. Scalded at 7.8 s.")
+  tab.click("Start over")
+  expect not tab.has_text(css("#hand .outcome"), "Scalded")
+  tab.type("Hot water valve", "100")
+  wait(1s)
+  expect outcome(tab, "hand") == ["Too cold", "The sensor reads 23.0° too cold."]
+}
+
+test "a run that scalds and then settles keeps its mark, and is nowhere shown as safe" {
+  tab = open_tab("/")
+  finish_with_move(tab, 100, 60, 46)
+  headline = "Settled at 21.9 s, but scalded"
+  expect verdicts(tab) == (headline, headline, true)
+  expect tab.count(css("#hand .caution")) == 2 and tab.count(css("#hand .good")) == 0
 }
 
 test "time stands still during a pause or in a hidden tab, and moving the valve resumes" {

@@ -29,7 +29,8 @@ test "the accumulated term closes the gap, and too much of it swings" {
   // Without it, a present gain of 2 comes to rest half way from 15 to 38.
   expect drawn(tab, "#accumulated path.compared")[600] / 10 == 264
   choose(tab, "accumulated", "Impatient")
-  expect outcome(tab, "accumulated") == ["Not settled", "It ends 1.6° too cold. Overshoot: 17.6°."]
+  expect outcome(tab, "accumulated")
+    == ["Not settled", "It ends 1.6° too cold. Overshoot: 17.6°. Scalded at 8.4 s."]
 }
 
 test "the rate term brakes the run into the band in under eight seconds, and too much of it swings" {
@@ -43,7 +44,8 @@ test "the rate term brakes the run into the band in under eight seconds, and too
     == ["Settled at 7.8 s", "It stays in the band from then on. Overshoot: 0.4°."]
   expect drawn(tab, "#rate path.compared") == unbraked
   choose(tab, "rate", "Jumpy")
-  expect outcome(tab, "rate") == ["Not settled", "It ends 1.1° too hot. Overshoot: 5.9°."]
+  expect outcome(tab, "rate")
+    == ["Not settled", "It ends 1.1° too hot. Overshoot: 5.9°. Scalded at 17.8 s."]
 }
 
 test "a longer pipe spoils the tuning, and turning the gains down mends it" {
@@ -51,11 +53,15 @@ test "a longer pipe spoils the tuning, and turning the gains down mends it" {
   expect outcome(tab, "pipe")[0] == "Settled at 7.8 s"
   as_tuned = drawn(tab, "#pipe .reading")
   choose(tab, "pipe", "Longer")
-  expect outcome(tab, "pipe")
-    == ["Settled at 23.5 s", "It stays in the band from then on. Overshoot: 7.3°."]
+  expect outcome(tab, "pipe") == [
+    "Settled at 23.5 s, but scalded",
+    "It stays in the band from then on. Overshoot: 7.3°. Scalded at 10.2 s.",
+  ]
+  expect tab.is_visible(css("#pipe .settled"))
   expect drawn(tab, "#pipe path.compared") == as_tuned
   choose(tab, "pipe", "Longest")
-  expect outcome(tab, "pipe") == ["Not settled", "It ends 11.4° too cold. Overshoot: 18.7°."]
+  expect outcome(tab, "pipe")
+    == ["Not settled", "It ends 11.4° too cold. Overshoot: 18.7°. Scalded at 13.4 s."]
   choose(tab, "pipe", "Turned down")
   expect outcome(tab, "pipe")[0] == "Settled at 24.7 s"
 }
@@ -88,8 +94,10 @@ test "a slow valve stays under its speed, and winds the accumulated term up past
   slide(tab, "limits", "Time to open fully", 20)
   expect drawn(tab, "#limits path.compared") == perfect
   expect tab.texts(css("#limits [aria-pressed=true]")) == ["Slow"]
-  expect outcome(tab, "limits")
-    == ["Settled at 36.1 s", "It stays in the band from then on. Overshoot: 14.0°."]
+  expect outcome(tab, "limits") == [
+    "Settled at 36.1 s, but scalded",
+    "It stays in the band from then on. Overshoot: 14.0°. Scalded at 19.7 s.",
+  ]
   openings = drawn(tab, "#limits .opening")
   for step in 1..=600 { expect (openings[step] - openings[step - 1]).abs() <= 50 }
   expect drawn(tab, "#limits .band.accumulated[data-side=opening]").max().map(top => top / 100)
@@ -102,7 +110,7 @@ test "a slow valve stays under its speed, and winds the accumulated term up past
 test "a valve that takes 23 seconds to open is judged as one" {
   tab = open_tab("/")
   slide(tab, "limits", "Time to open fully", 23)
-  expect outcome(tab, "limits")[0] == "Settled at 49.9 s"
+  expect outcome(tab, "limits")[0] == "Settled at 49.9 s, but scalded"
 }
 
 test "with a valve that's too small, the violet band is seen to keep growing" {

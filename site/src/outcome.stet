@@ -6,6 +6,7 @@ pub view Outcome(summary: Summary) {
   <div class="outcome {summary.tone.name}">
     <p class="headline" role="status">
       if summary.tone == :good { <Icon name={icons.circle_check}/> }
+      if summary.tone == :caution { <Icon name={icons.triangle_alert}/> }
       if summary.tone == :bad { <Icon name={icons.circle_x}/> }
       {summary.headline}
     </p>

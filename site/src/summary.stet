@@ -1,10 +1,11 @@
 // What the page says about a run.
 import ./run { Run }
 import ./units { Step, Temperature, degree, last_step, steps_per_second }
-import ./verdict { in_tenths, judge, overshoot, settles, settles_at, target }
+import ./verdict { first_scald, in_tenths, judge, overshoot, scalds, scalds_at, settles }
+import ./verdict { settles_at, target }
 import ./words
 
-pub type Tone = neutral | good | bad
+pub type Tone = neutral | good | caution | bad
 
 // Only this file can make one, so no figure can word a verdict of its own.
 pub type Summary { pub readonly tone: Tone, pub readonly headline: Text, pub readonly detail: Text }
@@ -16,11 +17,13 @@ pub const invitation = Summary {
   detail: "The minute starts when you move it. Get into the green band, and stay there.",
 }
 
-// A run that settles is told so, in green and with the very time. No other run is.
+// A run that settles is told so, with the very time, and no other run is. It's in green only if the
+// run never scalded.
 pub spec fn Summary.is_true_of(self, run: Run) -> Bool {
   if settles(run) {
-    @tone == :good and every step: Step {
-      if settles_at(run, step) { @headline == "Settled at {step / 10}.{step % 10} s" }
+    (tone, ending) = if scalds(run) { (Tone.caution, ", but scalded") } else { (Tone.good, "") }
+    @tone == tone and every step: Step {
+      if settles_at(run, step) { @headline == "Settled at {step / 10}.{step % 10} s{ending}" }
     }
   } else if run.size() > 60 * steps_per_second {
     @tone == :bad and @headline == "Not settled"
@@ -48,11 +51,30 @@ pub fn summarize(run: Run) -> Summary {
     run.size() == last_step + 1 and (run.reading(last_step) - 38 * degree).abs() <= degree
   }
 
+  // Nor is anyone given a tick for a shower that was ever too hot to stand under.
+  claim if result.tone == :good {
+    every reading in run.readings { reading <= 43 * degree }
+  }
+
+  // Whatever the headline, the sentence under it ends with the time of the first scald.
+  claim every step: Step {
+    if scalds_at(run, step) {
+      result.detail.ends_with(" Scalded at {step / 10}.{step % 10} s.")
+    }
+  }
+
+  scald = first_scald(run)
+  var summary = describe_verdict(run, scald is not none)
+  if scald is some(step) { summary.detail.add(" Scalded at {words.seconds(step)}.") }
+  summary
+}
+
+fn describe_verdict(run: Run, has_scalded: Bool) -> Summary {
   now = run.size() - 1
   match judge(run) {
     :settled(step) => Summary {
-      tone: :good,
-      headline: "Settled at {words.seconds(step)}",
+      tone: if has_scalded { :caution } else { :good },
+      headline: "Settled at {words.seconds(step)}{if has_scalded { ", but scalded" } else { "" }}",
       detail: "It stays in the band from then on. {describe_overshoot(run.readings)}",
     }
     :too_late(step) =>

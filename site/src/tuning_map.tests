@@ -81,7 +81,7 @@ test "a survey that's interrupted and then put back ends as it began" {
 
 // The shade that the map's key gives to a run with this headline.
 fn shade_for(headline: Str) -> Text? {
-  time = try (try (try headline.strip_prefix("Settled at ")).strip_suffix(" s")).to_float()
+  time = try (try headline.strip_prefix("Settled at ")).cut(' ').0.to_float()
   if time <= 10.0 {
     "quick"
   } else if time <= 20.0 {

@@ -1,10 +1,13 @@
 // How a run is judged.
 import ./run { Run }
-import ./units { Temperature, degree, steps_per_second }
+import ./units { Step, Temperature, degree, steps_per_second }
 
 pub const target = 38 * degree
 pub const band_low = target - degree
 pub const band_high = target + degree
+
+// Any reading above this is a scald.
+pub const scald_limit = 43 * degree
 
 // A swinging temperature may be passing through the band just as the chart ends. So a run has to
 // spend at least this many steps there before it's called settled.
@@ -82,6 +85,27 @@ fn judge_readings(readings: [Temperature]) -> Verdict {
   if readings.size - 1 - entered < shortest_stay { :too_late(entered) } else { :settled(entered) }
 }
 
+// What a scald is, and what "safe" means, in the reader's own numbers.
+pub spec fn scalds(run: Run) -> Bool {
+  any reading in run.readings { reading > 43 * degree }
+}
+
+pub spec fn scalds_at(run: Run, step: Int) -> Bool {
+  0 <= step < run.readings.size
+    and run.readings[step] > 43 * degree
+    and every earlier in 0..step { run.readings[earlier] <= 43 * degree }
+}
+
+pub spec fn is_safe(run: Run) -> Bool { settles(run) and not scalds(run) }
+
+pub fn first_scald(run: Run) -> Step? {
+  claim never panics
+  claim (result is not none) == scalds(run)
+  claim if result is some(step) { scalds_at(run, step) }
+
+  try run.readings.find_where(reading => reading > scald_limit)
+}
+
 // How far the hottest reading is above the target, or 0 if none is.
 pub fn overshoot(readings: [Temperature]) -> Int {
   claim result >= 0 and every reading in readings { reading <= target + result }
@@ -92,11 +116,14 @@ pub fn overshoot(readings: [Temperature]) -> Int {
 
 // A reading in tenths of a degree, as the page prints it. Plain rounding would print 39.04 as 39.0,
 // which looks inside the band, so a reading that's just outside is rounded away from the band.
+// Likewise, one that's just above the scald limit is rounded up.
 pub fn in_tenths(reading: Temperature) -> Int {
   claim (370 <= result <= 390) == is_in_band(reading)
+  claim (result > 430) == (reading > 43 * degree)
   claim (result * degree / 10 - reading).abs() < degree / 10
 
   nearest = (reading * 10 + degree / 2) / degree
+  if reading > scald_limit { return max(nearest, scald_limit * 10 / degree + 1) }
   if reading > band_high { return max(nearest, band_high * 10 / degree + 1) }
   if reading < band_low { return min(nearest, band_low * 10 / degree - 1) }
   nearest

@@ -25,3 +25,5 @@ expect overshoot(stay(30, 5)) == 0
 
 expect in_tenths(380_499_999) == 380 and in_tenths(380_500_000) == 381
 expect in_tenths(390_000_001) == 391 and in_tenths(369_999_999) == 369
+expect in_tenths(430_000_000) == 430 and in_tenths(430_000_001) == 431
+expect in_tenths(429_999_999) == 430 and in_tenths(431_500_000) == 432

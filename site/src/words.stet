@@ -26,4 +26,6 @@ fn tenths(count: Int) -> Text { "{count / 10}.{count % 10}" }
 expect seconds(0) == "0.0 s" and seconds(307) == "30.7 s"
 expect celsius(379_600_000) == "38.0°C" and celsius(390_200_000) == "39.1°C"
 expect off_target(265_400_000) == "11.5°" and off_target(390_200_000) == "1.1°"
+expect celsius(430_080_000) == "43.1°C" and off_target(430_080_000) == "5.1°"
+expect celsius(430_000_000) == "43.0°C" and off_target(430_000_000) == "5.0°"
 expect percentage(465_000) == "47%" and percentage(-114_999) == "−11%" and percentage(-4999) == "0%"
