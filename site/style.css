@@ -32,6 +32,7 @@ section.prose { margin-top: 4rem; }
 .prose p.small-print { margin-top: 3rem; color: var(--muted-foreground); font: 0.85rem/1.5 var(--font-sans); }
 .prose strong { color: var(--term-text, inherit); }
 strong.target { color: var(--target); }
+strong.scald { color: var(--scald); }
 
 /* Each term has one color, in the words, on its slider and in its band. */
 

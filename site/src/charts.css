@@ -15,6 +15,7 @@ path, line { fill: none; vector-effect: non-scaling-stroke; stroke-linejoin: rou
 path.compared { stroke: var(--muted-foreground); stroke-width: 1.5; stroke-dasharray: 4 4; }
 .widest { --term-text: var(--hot); }
 line.limit { stroke: var(--term-text); stroke-width: 1.5; stroke-dasharray: 7 4; }
+line.scald-limit { stroke: var(--scald); stroke-width: 1.25; }
 rect.in-pipe { fill: var(--foreground); opacity: 0.08; }
 
 .valve .plot { height: var(--valve-height, var(--plot-height, 11.5rem)); }
@@ -26,6 +27,17 @@ rect.in-pipe { fill: var(--foreground); opacity: 0.08; }
 
 .tick { position: absolute; right: calc(100% + 0.4rem); translate: 0 -50%; }
 .on-target { color: var(--target); font-weight: 700; }
+
+/* This label is inside the plot, since on a phone there's no room for it above the target's. */
+span.scald-limit {
+  position: absolute;
+  right: 0.5rem;
+  translate: 0 -100%;
+  color: var(--scald);
+  font-weight: 600;
+  line-height: 1.1;
+  text-shadow: 0 0 2px var(--plot), 0 0 2px var(--plot), 0 0 2px var(--plot);
+}
 
 .settled {
   position: absolute;

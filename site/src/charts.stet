@@ -4,7 +4,7 @@ import ./plot { Scale, across, hundredths, hundredths_open }
 import ./rig { sag_step }
 import ./run { Run }
 import ./units { Opening, Temperature, fully_open, last_step, steps_per_second }
-import ./verdict { band_high, band_low, target }
+import ./verdict { band_high, band_low, scald_limit, target }
 
 // Another run to compare with, which is drawn as a dashed line.
 pub data Ghost { label: Text, readings: List<Temperature> }
@@ -37,6 +37,7 @@ pub view TemperatureChart(run: Run, now: Int, ceiling: Int, ghost: Ghost? = none
           width={last_step}
           height={hundredths(band_high) - hundredths(band_low)}
         />
+        <Rule class="scald-limit" value={hundredths(scald_limit)}/>
         if ghost is not none { <path class="compared" d={plot.line(@ghost_values)}/> }
         <path class="reading" d={plot.line(@values)}/>
       </svg>
@@ -44,6 +45,9 @@ pub view TemperatureChart(run: Run, now: Int, ceiling: Int, ghost: Ghost? = none
         <span class="tick" style.top="{@scale.down(tick * 100)}%">"{tick}°"</span>
       }
       <span class="tick on-target" style.top="{@scale.down(hundredths(target))}%">"38°"</span>
+      <span class="scald-limit" style.top="{@scale.down(hundredths(scald_limit))}%">
+        "scalds above 43°"
+      </span>
       if plot.settled_mark(run) is some(step) {
         <span
           class="settled"

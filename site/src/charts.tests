@@ -17,6 +17,19 @@ test "the green band runs from 37 to 39 degrees, across the whole minute" {
   expect edges == ["0", "-3900", "600", "200"]
 }
 
+test "every temperature chart draws the limit at 43 degrees, with its label just above" {
+  (width, height) = each((1280, 800), (320, 600))
+  tab = open_tab("/")
+  tab.resize(width, height)
+  plots = tab.bounding_boxes(css(".temperature .plot"))
+  limits = css(".temperature line.scald-limit[y1='-4300'][y2='-4300'][x1='0'][x2='600']")
+  labels = tab.bounding_boxes(css("span.scald-limit", text: "scalds above 43°"))
+  expect tab.count(limits) == labels.size == plots.size == tab.count(css("figure"))
+  for i, line in tab.bounding_boxes(limits) {
+    expect labels[i].y >= plots[i].y and (labels[i].y + labels[i].height - line.y).abs() < 1.0
+  }
+}
+
 test "the labels and the cursor's dots line up with what's drawn" {
   tab = open_tab("/")
   slide(tab, "rate", "Time", 600)

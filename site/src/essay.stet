@@ -27,8 +27,14 @@ pub view Delay() {
     </p>
     <p>
       "We'll call a run "<strong class="target">"settled"</strong>" only if it gets into the green "
-      "band and stays there for the rest of the minute, with at least ten seconds to go. Now let's "
-      "build a machine that can do that, one idea at a time."
+      "band and stays there for the rest of the minute, with at least ten seconds to go."
+    </p>
+    <p>
+      "Settling isn't enough, since someone is standing under this shower. A run "
+      <strong class="scald">"scalds"</strong>" if the sensor ever reads above 43°C, the line on each "
+      "temperature chart, and cooling down afterward doesn't undo that. A run is "
+      <strong class="target">"safe"</strong>" if it settles and never scalds. Now let's build a "
+      "machine that can do both, one idea at a time."
     </p>
   </Chapter>
 }

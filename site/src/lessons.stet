@@ -40,7 +40,7 @@ pub const present = Lesson {
   title: "A controller that answers the present error",
   terms: [:present],
   knobs: [:present],
-  ceiling: 46,
+  ceiling: 48,
   experiments: [
     Experiment {
       label: "Gentle",
@@ -93,7 +93,7 @@ pub const rate = Lesson {
   title: "A controller that also answers the rate of change",
   knobs: [:present, :accumulated, :rate],
   baseline: Baseline { label: "without the rate term", resets: [:rate] },
-  ceiling: 46,
+  ceiling: 48,
   experiments: [
     Experiment {
       label: "No brake",
