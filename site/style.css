@@ -40,6 +40,13 @@ strong.scald { color: var(--scald); }
 .accumulated, .cap { --term: #8a68e0; --term-text: light-dark(#6540c4, #b9a2f7); }
 .rate { --term: #12aec4; --term-text: light-dark(#087283, #4fd2e4); }
 
+/* How safe a run is shows by more than color: solid, striped or hollow. */
+
+.swatch { --ink: color-mix(in srgb, var(--tone) var(--depth, 100%), transparent); }
+.swatch.safe { --tone: var(--target); background: var(--ink); }
+.swatch.scalded { --tone: var(--scald); background: repeating-linear-gradient(135deg, var(--ink) 0 1.5px, rgb(240 190 60 / 0.35) 1.5px 4px); }
+.swatch.unsettled { --tone: var(--hot); border: 1px solid var(--ink); background: color-mix(in srgb, var(--ink) 10%, transparent); }
+
 /* A figure has its controls beside its display, or below it on a narrow screen. */
 
 .bench {

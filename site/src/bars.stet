@@ -3,21 +3,21 @@ import ./controller { steer }
 import ./knobs { Knob, Settings }
 import ./rig { Delay, Rig }
 import ./units { Temperature }
-import ./verdict { judge, overshoot, settles, target }
+import ./verdict { Safety, overshoot, safety, target }
 
-pub data Bar { key delay: Delay, peak: Temperature, settles: Bool }
+pub data Bar { key delay: Delay, peak: Temperature, safety: Safety }
 
 // A bar tells of the run that the figure would show with that pipe, and nothing else changed.
 spec fn Bar.is_true_of(self, settings: Settings) -> Bool {
   run = steer(Rig { ..settings.rig, delay: @delay }, settings.tuning).run
-  @settles == settles(run) and @peak == target + overshoot(run.readings)
+  @safety.is_true_of(run) and @peak == target + overshoot(run.readings)
 }
 
 fn bar(settings: Settings, delay: Delay) -> Bar {
   claim result.delay == delay and result.is_true_of(settings)
 
   run = steer(Rig { ..settings.rig, delay }, settings.tuning).run
-  Bar { delay, peak: target + overshoot(run.readings), settles: judge(run) is :settled(_) }
+  Bar { delay, peak: target + overshoot(run.readings), safety: safety(run) }
 }
 
 // One bar for each half second from 1 s to 8 s, which are the notches of the pipe's slider.

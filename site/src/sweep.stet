@@ -2,6 +2,7 @@
 import ./bars
 import ./knobs { Knob, Settings }
 import ./rig { Delay, Rig }
+import ./safety_key { SafetyKey }
 import ./units { degree }
 import ./verdict { target }
 import ./words
@@ -25,12 +26,11 @@ pub view Sweep(settings: Settings, on.choose: Delay) {
           class="plain"
           tabindex="-1"
           aria-pressed={bar.delay == @chosen}
-          aria-label="{words.seconds(bar.delay)}: {words.off_target(bar.peak)}"
+          aria-label="{words.seconds(bar.delay)}: {words.off_target(bar.peak)}, {bar.safety.label}"
           on.click={on.choose(bar.delay)}
         >
           <span
-            class="bar"
-            class.settles={bar.settles}
+            class="bar swatch {bar.safety.name}"
             style.height="{100 * (bar.peak - target) / tallest}%"
           >
             if bar.delay == @chosen { <b>{words.off_target(bar.peak)}</b> }
@@ -40,8 +40,8 @@ pub view Sweep(settings: Settings, on.choose: Delay) {
     </div>
     <p class="axis">
       <span>{words.seconds(Knob.delay.low)}</span>
-      <span><span class="key settles">"settles"</span><span class="key">"doesn't"</span></span>
       <span>{words.seconds(Knob.delay.high)}</span>
     </p>
+    <SafetyKey/>
   </div>
 }

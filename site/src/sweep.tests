@@ -13,9 +13,11 @@ test "overshoot grows with every length of pipe past three seconds" {
 
 test "a bar has the height of its overshoot, and chooses its pipe" {
   tab = open_tab("/")
-  expect tab.count(css("#pipe .bar.settles")) == 10
-  expect tab.texts(css("#pipe .axis > span")) == ["1.0 s", "settlesdoesn't", "8.0 s"]
-  tab.click("5.0 s: 9.5°")
+  expect ["safe", "scalded", "unsettled"].map(it => tab.count(css("#pipe .bar.{it}"))) == [6, 4, 5]
+  expect tab.texts(css("#pipe .axis > span")) == ["1.0 s", "8.0 s"]
+  expect tab.texts(css("#pipe .safety-key > span"))
+    == ["safe", "settled but scalded", "not settled"]
+  tab.click("5.0 s: 9.5°, settled but scalded")
   expect tab.texts(css("#pipe .setting")) == ["5.0 s"]
   expect tab.texts(css("#pipe .bar b")) == ["9.5°"]
   expect tab.attribute(css("#pipe [aria-pressed=true] .bar"), "style") == "height: 47%;"
@@ -27,12 +29,21 @@ test "the bars follow the tuning" {
   expect tab.texts(css("#pipe .bar b")) == ["0.1°"]
 }
 
-// By a model in floating point, the pipes up to 5.5 s settle, and the longer ones don't.
-test "at every length, the chosen bar is green just when the headline says settled" {
+// By a model in floating point, the pipes up to 3.5 s are safe, and those up to 5.5 s settle.
+test "at every length, the chosen bar agrees with the headline" {
   tab = open_tab("/")
   for delay in 10..=80 by 5 {
     slide(tab, "pipe", "Time in the pipe", delay)
-    expect (tab.count(css("#pipe [aria-pressed=true] .bar.settles")) == 1) == (delay <= 55)
+    safety = if delay <= 35 { "safe" } else if delay <= 55 { "scalded" } else { "unsettled" }
+    expect tab.count(css("#pipe [aria-pressed=true] .bar.{safety}")) == 1
     expect outcome(tab, "pipe")[0].starts_with("Settled") == (delay <= 55)
+    expect tab.is_visible(css("#pipe .outcome.good")) == (delay <= 35)
   }
+}
+
+test "a peak of 43.008 degrees is a scald, and is printed as one" {
+  tab = open_tab("/")
+  tab.click("4.0 s: 5.1°, settled but scalded")
+  expect tab.texts(css("#pipe .bar b")) == ["5.1°"]
+  expect outcome(tab, "pipe")[1].contains("Overshoot: 5.1°. Scalded at")
 }

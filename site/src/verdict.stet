@@ -106,6 +106,32 @@ pub fn first_scald(run: Run) -> Step? {
   try run.readings.find_where(reading => reading > scald_limit)
 }
 
+// How a run is shown among many others.
+pub table Safety | label: Str {
+  safe | "safe"
+  scalded | "settled but scalded"
+  unsettled | "not settled"
+}
+
+pub spec fn Safety.is_true_of(self, run: Run) -> Bool {
+  match self {
+    :safe => is_safe(run)
+    :scalded => settles(run) and scalds(run)
+    :unsettled => not settles(run)
+  }
+}
+
+pub fn safety(run: Run) -> Safety {
+  claim never panics
+  claim result.is_true_of(run)
+
+  // Nobody is told "safe" of a shower that was ever too hot to stand under.
+  claim if result == :safe { every reading in run.readings { reading <= 43 * degree } }
+
+  if judge(run) is not :settled(_) { return :unsettled }
+  if first_scald(run) is none { :safe } else { :scalded }
+}
+
 // How far the hottest reading is above the target, or 0 if none is.
 pub fn overshoot(readings: [Temperature]) -> Int {
   claim result >= 0 and every reading in readings { reading <= target + result }
