@@ -45,7 +45,7 @@ test "on a small phone, the dashed line's key can be read to its end" with test_
 fn display_heights(tab: BrowserTab) -> List<List<F64>> {
   [320, 360, 480, 490, 866, 1088, 1090].map(width => {
     tab.resize(width, 700)
-    expect not tab.overflows_horizontally(css("html, .title"))
+    expect not tab.overflows_horizontally(css("html, .title, .heading"))
     tab.bounding_boxes(css(".display")).map(box => box.height)
   })
 }

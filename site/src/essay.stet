@@ -165,11 +165,12 @@ pub view Workshop() {
   <Chapter kicker="Your turn" title="Find the island">
     <p>
       "Here is every knob at once, and a map. Each square on it is a whole minute's run, with a "
-      "different pair of gains. The green ones settle. Everywhere else is too timid or too wild."
+      "different pair of gains. The green ones are safe, and the slashed yellow ones settle but "
+      "scald. The stronger the color, the sooner they settle. Everywhere else is too timid or too wild."
     </p>
     <p>
-      "Pick a square to try it. The sliders can also stop between squares, so near the shore, go by "
-      "the verdict on your own run. Then lengthen the pipe, and watch the island sink."
+      "Pick a square to try it. The sliders can also stop between squares, so near the edge of the "
+      "green, go by the verdict on your own run. Then lengthen the pipe, and watch the island sink."
     </p>
   </Chapter>
   <Figure lesson={lessons.workshop}/>

@@ -4,7 +4,7 @@ import ./controller { Tuning, steer }
 import ./knobs { Knob, Settings }
 import ./run { Run }
 import ./units { Step, steps_per_second }
-import ./verdict { Verdict, judge, settles, settles_at }
+import ./verdict { Verdict, is_safe, judge, safety, settles, settles_at }
 
 pub const gain_per_column = 3
 pub const gain_per_row = 50
@@ -44,37 +44,42 @@ fn pace(verdict: Verdict) -> Pace? {
   Pace.all.first_where(pace => step <= pace.within_seconds * steps_per_second)
 }
 
-// A cell is shaded just when its run settles, and by the quickest pace whose time it meets.
-spec fn is_shaded_for(shade: Pace?, run: Run) -> Bool {
-  pace = shade else return not settles(run)
-  settles(run) and every step: Step {
+// How a cell is drawn if its run settles. One that isn't safe has scalded.
+pub data Shade { pace: Pace, is_safe: Bool }
+
+// A cell is shaded just when its run settles, and by the quickest pace whose time it meets. It's
+// safe just when its run is.
+spec fn is_shaded_for(cell: Shade?, run: Run) -> Bool {
+  shade = cell else return not settles(run)
+  settles(run) and shade.is_safe == is_safe(run) and every step: Step {
     if settles_at(run, step) {
       every other: Pace {
         (step <= other.within_seconds * steps_per_second)
-          == (pace.within_seconds <= other.within_seconds)
+          == (shade.pace.within_seconds <= other.within_seconds)
       }
     }
   }
 }
 
-spec fn is_true_cell(settings: Settings, column: Column, row: Row, shade: Pace?) -> Bool {
+spec fn is_true_cell(settings: Settings, column: Column, row: Row, shade: Shade?) -> Bool {
   cell = of_cell(settings, column, row)
   is_shaded_for(shade, steer(cell.rig, cell.tuning).run)
 }
 
-spec fn is_true_column(settings: Settings, column: Column, cells: [Pace?]) -> Bool {
+spec fn is_true_column(settings: Settings, column: Column, cells: [Shade?]) -> Bool {
   cells.size == row_count and every row, cell in cells { is_true_cell(settings, column, row, cell) }
 }
 
-fn shade(settings: Settings, column: Column, row: Row) -> Pace? {
+fn shade(settings: Settings, column: Column, row: Row) -> Shade? {
   claim is_true_cell(settings, column, row, result)
 
   cell = at_cell(settings, column, row)
-  pace(judge(steer(cell.rig, cell.tuning).run))
+  run = steer(cell.rig, cell.tuning).run
+  Shade { pace: try pace(judge(run)), is_safe: safety(run) == :safe }
 }
 
-// One pace for each row, from the bottom up.
-fn column(settings: Settings, index: Column) -> List<Pace?> {
+// One shade for each row, from the bottom up.
+fn column(settings: Settings, index: Column) -> List<Shade?> {
   claim never panics
   claim is_true_column(settings, index, result)
 
@@ -83,7 +88,7 @@ fn column(settings: Settings, index: Column) -> List<Pace?> {
 
 // The map as far as it's been worked out. The columns from `done` on are left from earlier
 // settings.
-pub type Survey { conditions: Settings, pub readonly columns: List<List<Pace?>>, done: Int }
+pub type Survey { conditions: Settings, pub readonly columns: List<List<Shade?>>, done: Int }
   claim 0 <= @done <= @columns.size == column_count
   claim every index in 0..@done { is_true_column(@conditions, index, @columns[index]) }
 
@@ -114,15 +119,22 @@ pub fn Survey.advance(edit self, settings: Settings) {
   @done = index + 1
 }
 
-// How many tunings settle. There's no answer until every column is true of these settings.
-pub fn Survey.tally(self, settings: Settings) -> Int? {
+pub data Tally { settled: Int, safe: Int }
+
+// How many tunings settle, and how many of those are safe. There's no answer until every column is
+// true of these settings.
+pub fn Survey.tally(self, settings: Settings) -> Tally? {
   claim (result is not none) == (@fresh(settings) == column_count)
-  claim if result is some(count) {
-    count == @columns.sum(cells => cells.size - cells.count_of(none))
+  claim if result is some(tally) {
+    tally.settled == @columns.sum(cells => cells.size - cells.count_of(none))
+      and tally.safe == @columns.sum(cells => cells.count(cell => cell is some(it) and it.is_safe))
   }
 
   if @fresh(settings) < column_count { return none }
-  @columns.sum(cells => cells.count(cell => cell is not none))
+  Tally {
+    settled: @columns.sum(cells => cells.count(cell => cell is not none)),
+    safe: @columns.sum(cells => cells.count(cell => cell?.is_safe == true)),
+  }
 }
 
 expect pace(:settled(100)) == :quick and pace(:settled(101)) == :fair

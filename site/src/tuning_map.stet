@@ -1,6 +1,8 @@
-// A map of which gains settle, on which the reader can pick a tuning.
+// A map of which gains settle and which are safe, on which the reader can pick a tuning.
 import ./knobs { Settings }
-import ./survey { Pace, Survey, column_count, gain_per_column, gain_per_row, row_count }
+import ./survey { Pace, Shade, Survey, Tally, column_count, gain_per_column, gain_per_row }
+import ./survey { row_count }
+import ./verdict { Safety }
 
 // The survey is spread over several frames, so that a slider stays smooth while it's dragged.
 const columns_per_frame = 3
@@ -10,7 +12,7 @@ pub view TuningMap(edit settings: Settings) {
   var is_dragging = false
   live conditions = survey.conditions(@settings)
 
-  // The columns from this one on are left from earlier settings, and are drawn faintly.
+  // The columns from this one on are left from earlier settings, and are drawn in gray.
   live fresh = @map.fresh(@conditions)
 
   task resurvey {
@@ -45,10 +47,10 @@ pub view TuningMap(edit settings: Settings) {
         viewBox="0 0 {column_count} {row_count}"
         preserveAspectRatio="none"
         role="img"
-        aria-label="Which gains settle"
+        aria-label="Which gains settle, and which are safe"
       >
-        for index, paces in @map.columns key index {
-          <Column index={index} paces={paces} is_stale={index >= @fresh}/>
+        for index, shades in @map.columns key index {
+          <Column index={index} shades={shades} is_stale={index >= @fresh}/>
         }
       </svg>
       <span
@@ -71,29 +73,45 @@ fn up(gain: Int) -> F64 {
   100.0 * (F64(gain) / F64(gain_per_row) + 0.5) / F64(row_count)
 }
 
-view Heading(tally: Int?) {
+view Heading(tally: Tally?) {
   <p class="heading">
     <strong>
-      if tally is some(settled) {
-        "Tunings that settle: {settled} of {column_count * row_count}"
+      if tally is some(count) {
+        "Tunings that settle: {count.settled} of {column_count * row_count}, {count.safe} safely"
       } else {
         "Trying every tuning…"
       }
     </strong>
-    <span>
-      "within"
-      for pace in Pace.all {
-        <span class="key {pace.name}">"{pace.within_seconds} s"</span>
+    <span class="keys">
+      for safety in [Safety.safe, :scalded] {
+        <span class="{safety.name}">
+          "{safety.name}, within"
+          for pace in Pace.all {
+            <span class="key {pace.name}">"{pace.within_seconds} s"</span>
+          }
+        </span>
       }
     </span>
   </p>
 }
 
-view Column(index: Int, paces: List<Pace?>, is_stale: Bool) {
+view Column(index: Int, shades: List<Shade?>, is_stale: Bool) {
   <g class.stale={is_stale}>
-    for row, cell in paces key row {
-      if cell is some(pace) {
-        <rect class="{pace.name}" x={index} y={row_count - 1 - row} width="1" height="1"/>
+    for row, cell in shades key row {
+      if cell is some(shade) {
+        top = row_count - 1 - row
+        <rect
+          class="{shade.pace.name}"
+          class.safe={shade.is_safe}
+          class.scalded={not shade.is_safe}
+          x={index}
+          y={top}
+          width="1"
+          height="1"
+        />
+        if not shade.is_safe {
+          <line class="slash" x1={index} y1={top + 1} x2={index + 1} y2={top}/>
+        }
       }
     }
   </g>

@@ -13,11 +13,15 @@ fn gains(tab: BrowserTab) -> List<Text> { tab.texts(css("#workshop .setting"))[.
 test "the map shows which tunings settle, and how soon" {
   tab = open_tab("/")
   wait(1s)
-  expect heading(tab) == "Tunings that settle: 353 of 861"
-  expect ["quick", "fair", "slow", "barely"].map(pace => tab.count(css(".map rect.{pace}")))
-    == [3, 76, 178, 96]
-  expect ["quick", "fair", "slow", "barely"].map(pace => tab.texts(css(".map .key.{pace}"))[0])
-    == ["10 s", "20 s", "35 s", "50 s"]
+  expect heading(tab) == "Tunings that settle: 353 of 861, 127 safely"
+  paces = ["quick", "fair", "slow", "barely"]
+  expect paces.map(pace => tab.count(css(".map rect.{pace}"))) == [3, 76, 178, 96]
+  expect paces.map(pace => tab.count(css(".map rect.safe.{pace}"))) == [3, 40, 53, 31]
+  expect tab.count(css(".map rect.scalded + .slash")) == tab.count(css(".map .slash")) == 226
+  for safety in ["safe", "scalded"] {
+    expect paces.map(pace => tab.texts(css(".map .{safety} .key.{pace}"))[0])
+      == ["10 s", "20 s", "35 s", "50 s"]
+  }
 
   // The quick ones have a present gain of 3, and accumulated gains from 0.36 to 0.42.
   for x in 12..=14 {
@@ -29,30 +33,30 @@ test "the island sinks as the pipe grows, even if a survey is interrupted" {
   tab = open_tab("/")
   choose(tab, "workshop", "Short pipe")
   wait(1s)
-  expect heading(tab) == "Tunings that settle: 672 of 861"
+  expect heading(tab) == "Tunings that settle: 672 of 861, 595 safely"
   slide(tab, "workshop", "Time in the pipe", 50)
   wait(50ms)
   slide(tab, "workshop", "Time in the pipe", 80)
   expect heading(tab) == "Trying every tuning…" and tab.count(css(".map .stale")) > 0
   wait(1s)
-  expect heading(tab) == "Tunings that settle: 11 of 861"
+  expect heading(tab) == "Tunings that settle: 11 of 861, 9 safely"
   expect tab.count(css(".map rect")) == 11 and tab.count(css(".map .stale")) == 0
 }
 
 test "the map answers to the cap, the rate gain and both of the valve's limits" {
-  (knob, position, count) = each(
-    ("Accumulation cap", 30, 0),
-    ("Accumulation cap", 45, 470),
-    ("Rate gain", 0, 236),
-    ("Valve opens at most", 60, 389),
-    ("Time to open fully", 20, 105),
+  (knob, position, count, safe) = each(
+    ("Accumulation cap", 30, 0, 0),
+    ("Accumulation cap", 45, 470, 404),
+    ("Rate gain", 0, 236, 81),
+    ("Valve opens at most", 60, 389, 177),
+    ("Time to open fully", 20, 105, 39),
   )
   tab = open_tab("/")
   wait(1s)
   slide(tab, "workshop", knob, position)
   wait(1s)
-  expect heading(tab) == "Tunings that settle: {count} of 861"
-  expect tab.count(css(".map rect")) == count
+  expect heading(tab) == "Tunings that settle: {count} of 861, {safe} safely"
+  expect tab.count(css(".map rect")) == count and tab.count(css(".map rect.safe")) == safe
 }
 
 test "the map answers to the boiler's sag" {
@@ -60,7 +64,7 @@ test "the map answers to the boiler's sag" {
   wait(1s)
   tab.click(css("#workshop [role=switch]"))
   wait(1s)
-  expect heading(tab) == "Tunings that settle: 372 of 861"
+  expect heading(tab) == "Tunings that settle: 372 of 861, 86 safely"
 }
 
 test "a survey that's interrupted and then put back ends as it began" {
@@ -70,12 +74,12 @@ test "a survey that's interrupted and then put back ends as it began" {
   wait(100ms)
   expect heading(tab) == "Trying every tuning…"
 
-  // Nothing settles under this cap, so all the green that's left is faint.
+  // Nothing settles under this cap, so every square that's left is gray.
   expect tab.count(css(".map .stale rect")) == tab.count(css(".map rect")) > 0
   slide(tab, "workshop", "Accumulation cap", 101)
   slide(tab, "workshop", "Present gain", 500)
   wait(1s)
-  expect heading(tab) == "Tunings that settle: 353 of 861"
+  expect heading(tab) == "Tunings that settle: 353 of 861, 127 safely"
   expect tab.count(css(".map rect")) == 353 and tab.count(css(".map .stale")) == 0
 }
 
@@ -105,6 +109,8 @@ test "up a column of the map, each cell agrees with the headline and the mark fo
     expect tab.count(css(cell)) == if shade is none { 0 } else { 1 }
     if shade is some(name) { expect tab.count(css("{cell}.{name}")) == 1 }
     expect tab.is_visible(css("#workshop .settled")) == (shade is not none)
+    expect tab.count(css("{cell}.safe")) == tab.count(css("#workshop .outcome.good"))
+    expect tab.count(css("{cell}.scalded")) == tab.count(css("#workshop .outcome.caution"))
     seen.add(shade)
   }
 
@@ -136,7 +142,7 @@ test "a drag on the map picks gains, moves the ring and leaves the survey alone"
   tab.point_at(map, 3.5, 3.5)
   expect gains(tab) == ["3.0", "0.42"]
   expect outcome(tab, "workshop")[0] == "Settled at 7.6 s"
-  expect heading(tab) == "Tunings that settle: 353 of 861"
+  expect heading(tab) == "Tunings that settle: 353 of 861, 127 safely"
   ring = tab.bounding_box(css(".map .marker"))
   cell = tab.bounding_box(css(".map rect[x='14'][y='14']"))
   expect (ring.x + ring.width / 2.0 - cell.x - cell.width / 2.0).abs() < 1.0
