@@ -65,11 +65,19 @@ test "at any width, the longest numbers and keys fit, and move nothing" with tes
   slide(tab, "workshop", "Present gain", 1000)
   slide(tab, "workshop", "Accumulated gain", 120)
   slide(tab, "workshop", "Rate gain", 1200)
-  for (cap, step) in [(100, 30), (101, 600)] {
+  for (cap, step, strength) in [(100, 30, 10), (101, 600, 10), (101, 600, 30)] {
+    slide(tab, "workshop", "Strength", strength)
     slide(tab, "workshop", "Accumulation cap", cap)
     slide(tab, "workshop", "Time", step)
     expect display_heights(tab) == heights
   }
+
+  // Now every term is negative and long, and so is their sum.
+  slide(tab, "workshop", "Valve opens at most", 100)
+  slide(tab, "workshop", "Time in the pipe", 80)
+  slide(tab, "workshop", "Time to open fully", 30)
+  slide(tab, "workshop", "Time", 545)
+  expect display_heights(tab) == heights
 }
 
 test "beside the charts, the sliders hold still under the longest verdicts" with test_tabs {
@@ -93,8 +101,8 @@ test "a finger that only scrolls the page changes nothing, whichever picture it 
   for picture in ["#hand .rig", "#pipe .scrubber", "#pipe .bars", ".map .field"].map(
     it => css(it)
   ) {
-    // Straight up, and then back down at a slant.
-    for (x, y) in [(200.0, -140.0), (230.0, 260.0)] {
+    // Straight up, far enough to leave room on the screen, and then back down at a slant.
+    for (x, y) in [(200.0, -210.0), (230.0, 260.0)] {
       tab.finger_down(picture, 200.0, 60.0)
       top = tab.bounding_box(picture).y
       tab.finger_move(picture, x, y)

@@ -155,3 +155,20 @@ test "on a phone, the valve's labels stay apart and level with their lines as it
   tick = tab.bounding_box(css("#workshop .valve .tick", text: "400%"))
   expect (tick.y + tick.height / 2.0 - middle(tab, "#workshop line[y1='-40000']")).abs() < 1.0
 }
+
+// These give the highest and the lowest stacks of bands, at about 3300% and -1200%.
+test "on a small phone, the strongest controller's bands and labels fit" {
+  (widest, boiler_sags) = each((30, true), (100, false))
+  tab = open_tab("/")
+  tab.resize(320, 600)
+  for knob in [Knob.present, :accumulated, :rate, :delay, :stroke, :strength] {
+    slide(tab, "workshop", knob.label, knob.high)
+  }
+
+  slide(tab, "workshop", "Valve opens at most", widest)
+  if boiler_sags { tab.click(css("#workshop [role=switch]")) }
+  expect_nothing_cut_off(tab, lessons.workshop)
+  labels = tab.bounding_boxes(css("#workshop .valve .tick"))
+  expect every i in 1..labels.size { labels[i - 1].y - labels[i].y >= 14.0 }
+  expect labels.all(label => label.x > tab.bounding_box(css("#workshop")).x + 1.0)
+}

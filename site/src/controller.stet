@@ -10,6 +10,12 @@ pub const unit_gain = 100
 const highest_gain = 12 * unit_gain
 pub type Gain = Int where 0 <= it <= highest_gain
 
+// A strength is counted in tenths, so 15 makes each gain half as large again.
+pub const unit_strength = 10
+pub const weakest = 2
+pub const strongest = 30
+pub type Strength = Int where weakest <= it <= strongest
+
 // Each gain is the percent of opening that's asked for, for each of these.
 pub data Tuning {
   // A degree that the sensor is below the target.
@@ -18,30 +24,39 @@ pub data Tuning {
   accumulated: Gain = 0,
   // A degree a second at which it's falling.
   rate: Gain = 0,
-  // The most that the accumulated term may ask for, either way.
+  // This multiplies all three gains.
+  strength: Strength = unit_strength,
+  // The most that the accumulated term may ask for, either way, at any strength.
   cap: Opening? = none,
 }
 
-// What a term asks for, in the units of an Opening. It may be negative. The highest gain would
-// accumulate 361 times the valve's travel in a minute of the widest error, so no run meets this
-// limit.
-pub type Demand = Int where -400 * fully_open <= it <= 400 * fully_open
+// What a term asks for, in the units of an Opening. It may be negative. The highest gain, at full
+// strength, would accumulate 1,082 times the valve's travel in a minute of the widest error, so no
+// run meets this limit.
+pub type Demand = Int where -1200 * fully_open <= it <= 1200 * fully_open
 
 pub data Terms { present: Demand = 0, accumulated: Demand = 0, rate: Demand = 0 }
 
 pub fn Terms.sum(self) -> Int { @present + @accumulated + @rate }
 
-// Dividing a gain times a temperature by this gives an opening.
-const per_opening = unit_gain * degree / percent
+// A gain at this strength, in thousandths, so that nothing is rounded.
+pub fn Tuning.in_effect(self, gain: Gain) -> Int {
+  claim result == gain * @strength and 0 <= result <= highest_gain * strongest
+
+  gain * @strength
+}
+
+// Dividing a gain in effect times a temperature by this gives an opening.
+const per_opening = unit_gain * unit_strength * degree / percent
 
 // The accumulated term is kept in finer units than an opening, so that a small error still adds up.
 const stored_per_opening = per_opening * steps_per_second
 
-const most_stored_per_step = highest_gain * (hot_supply - cold_supply)
+const most_stored_per_step = highest_gain * strongest * (hot_supply - cold_supply)
 
 // The cap limits what's stored, and not just what's asked for, or there would be as much to unwind.
 fn Tuning.accumulate(self, stored: Int, reading: Temperature) -> Int {
-  total = stored + @accumulated * (target - reading)
+  total = stored + @in_effect(@accumulated) * (target - reading)
   cap = @cap else return total
   total.clamp(-cap * stored_per_opening, cap * stored_per_opening)
 }
@@ -52,9 +67,9 @@ fn Tuning.terms(self, previous: Temperature, reading: Temperature, stored: Int) 
   claim if reading <= previous { result.rate >= 0 } else { result.rate <= 0 }
 
   Terms {
-    present: @present * (target - reading) / per_opening,
+    present: @in_effect(@present) * (target - reading) / per_opening,
     accumulated: stored / stored_per_opening,
-    rate: @rate * (previous - reading) * steps_per_second / per_opening,
+    rate: @in_effect(@rate) * (previous - reading) * steps_per_second / per_opening,
   }
 }
 

@@ -7,6 +7,35 @@ test "the first step asks for each gain times the 23 degrees that are missing" {
   expect steered.run.openings[0] == 471_500
 }
 
+test "the strength multiplies each gain, to finer than a slider's notch and past its end" {
+  weak = steer(Rig {}, Tuning { present: 10, accumulated: 1, strength: 3 })
+  expect weak.terms[0] == Terms { present: 6900, accumulated: 69 }
+  strong = steer(Rig {}, Tuning { present: 1000, accumulated: 120, rate: 1200, strength: 30 })
+  expect strong.terms[0] == Terms { present: 690 * percent, accumulated: 82_800 }
+
+  // Water at 65 degrees warms the sensor by 50/6 of a degree a second, and 36 times that is 300.
+  expect strong.terms[30].rate / 1000 == -2999
+}
+
+test "doubling the strength is just doubling the gains" (rig: Rig, tuning: Tuning) {
+  half = Tuning {
+    ..tuning,
+    present: tuning.present / 2,
+    accumulated: tuning.accumulated / 2,
+    rate: tuning.rate / 2,
+    strength: 20,
+  }
+
+  doubled = Tuning {
+    present: half.present * 2,
+    accumulated: half.accumulated * 2,
+    rate: half.rate * 2,
+    cap: tuning.cap,
+  }
+
+  expect steer(rig, half) == steer(rig, doubled)
+}
+
 test "the rate term is silent until the water arrives" {
   steered = steer(Rig {}, Tuning { present: 200, rate: 300 })
   expect steered.terms[29].rate == 0
@@ -38,16 +67,18 @@ test "no tuning of the present term alone settles, at any length of pipe" {
 // the rounding up.
 fn expect_textbook(rig: Rig, tuning: Tuning) {
   run = steer(rig, tuning).run
+  strength = F64(tuning.strength) / 10.0
   var pipe = List.filled(rig.delay, 15.0), sensor = 15.0, integral = 0.0, valve = 0.0
   for step in 0..=600 {
     slope = (pipe.remove(0) - sensor) / 6.0
     sensor += slope * 0.1
-    integral += F64(tuning.accumulated) / 100.0 * (38.0 - sensor) * 0.1
+    integral += strength * F64(tuning.accumulated) / 100.0 * (38.0 - sensor) * 0.1
     if tuning.cap is some(cap) {
       integral = integral.clamp(F64(-cap) / 10_000.0, F64(cap) / 10_000.0)
     }
 
-    asked = (F64(tuning.present) * (38.0 - sensor) - F64(tuning.rate) * slope) / 100.0 + integral
+    asked = strength * (F64(tuning.present) * (38.0 - sensor) - F64(tuning.rate) * slope) / 100.0
+      + integral
     reach = if rig.valve.stroke == 0 { 100.0 } else { 100.0 / F64(rig.valve.stroke) }
     expected =
       asked.clamp(valve - reach, valve + reach).clamp(0.0, F64(rig.valve.widest) / 10_000.0)
@@ -56,7 +87,8 @@ fn expect_textbook(rig: Rig, tuning: Tuning) {
     expect (F64(run.readings[step]) / 10_000_000.0 - sensor).abs() < 0.000_01
 
     // The sensor rounds down by up to 0.000006 degrees, and the accumulated term adds that up.
-    expect (valve - expected).abs() < 0.0005 + 0.000_006 * F64(tuning.accumulated) / 100.0 * 60.0
+    expect (valve - expected).abs()
+      < 0.0005 + 0.000_006 * strength * F64(tuning.accumulated) / 100.0 * 60.0
     hot = if rig.boiler_sags and step >= 250 { 55.0 } else { 65.0 }
     pipe.push(15.0 + (hot - 15.0) * valve / 100.0)
   }

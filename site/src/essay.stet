@@ -31,8 +31,8 @@ pub view Delay() {
     </p>
     <p>
       "Settling isn't enough, since someone is standing under this shower. A run "
-      <strong class="scald">"scalds"</strong>" if the sensor ever reads above 43°C, the line on each "
-      "temperature chart, and cooling down afterward doesn't undo that. A run is "
+      <strong class="scald">"scalds"</strong>" if the sensor ever reads above 43°C, the line on "
+      "each temperature chart, and cooling down afterward doesn't undo that. A run is "
       <strong class="target">"safe"</strong>" if it settles and never scalds. Now let's build a "
       "machine that can do both, one idea at a time."
     </p>

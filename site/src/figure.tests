@@ -1,6 +1,6 @@
 import test_tabs { css, open_tab }
 import ./controller { Tuning }
-import ./helpers { choose, drawn, outcome, slide }
+import ./helpers { choose, drawn, outcome, range_shown, slide }
 import ./rig { Rig }
 import ./units { degree, percent }
 import ./valve { Valve }
@@ -81,15 +81,43 @@ test "each figure keeps its own settings" {
   expect tab.texts(css("#accumulated .setting")) == ["7.0", "0.10"]
 }
 
+test "a small gain at a low strength isn't rounded" {
+  tab = open_tab("/")
+  slide(tab, "workshop", "Present gain", 0)
+  slide(tab, "workshop", "Accumulated gain", 14)
+  slide(tab, "workshop", "Rate gain", 0)
+  slide(tab, "workshop", "Strength", 3)
+  expect outcome(tab, "workshop") == ["Not settled", "It ends 6.2° too cold. No overshoot."]
+}
+
+test "the highest gains at full strength have no ceiling, and keep the same cap" {
+  tab = open_tab("/")
+  slide(tab, "workshop", "Present gain", 1000)
+  slide(tab, "workshop", "Accumulated gain", 120)
+  slide(tab, "workshop", "Rate gain", 1200)
+  slide(tab, "workshop", "Time in the pipe", 80)
+  slide(tab, "workshop", "Strength", 30)
+  slide(tab, "workshop", "Time", 0)
+  expect tab.texts(css("#workshop .term.present, #workshop .held"))
+    == ["present 690%", "but the valve is held to 100%"]
+  expect drawn(tab, "#workshop .reading").max() == 6197
+  expect range_shown(tab, "#workshop .temperature").1 > 6200
+  slide(tab, "workshop", "Accumulation cap", 48)
+  expect drawn(tab, "#workshop .band.accumulated[data-side=opening]").max() == 4800
+  expect drawn(tab, "#workshop .band.accumulated[data-side=closing]").min() == -4800
+}
+
 // The workshop has to draw the run that its sliders state, whole, and judge that same run.
 test "with every knob moved, the charts keep the delay, the limits and the meaning of settled" {
-  (present, accumulated, rate, cap, delay, widest, stroke, boiler_sags) = each(
-    (250, 35, 150, 62, 25, 80, 6, true),
-    (1000, 120, 1200, 100, 10, 100, 0, false),
-    (1000, 120, 1200, 100, 80, 30, 30, true),
-    (10, 0, 0, 0, 80, 100, 1, false),
-    (120, 14, 300, 50, 65, 55, 17, false),
-    (700, 90, 40, 75, 15, 93, 3, true),
+  (present, accumulated, rate, cap, delay, widest, stroke, boiler_sags, strength) = each(
+    (250, 35, 150, 62, 25, 80, 6, true, 10),
+    (1000, 120, 1200, 100, 10, 100, 0, false, 10),
+    (1000, 120, 1200, 100, 80, 30, 30, true, 10),
+    (10, 0, 0, 0, 80, 100, 1, false, 10),
+    (120, 14, 300, 50, 65, 55, 17, false, 10),
+    (700, 90, 40, 75, 15, 93, 3, true, 10),
+    (1000, 120, 1200, 100, 80, 70, 9, true, 30),
+    (700, 90, 40, 75, 15, 93, 3, false, 2),
   )
   tab = open_tab("/")
   slide(tab, "workshop", "Present gain", present)
@@ -99,6 +127,7 @@ test "with every knob moved, the charts keep the delay, the limits and the meani
   slide(tab, "workshop", "Time in the pipe", delay)
   slide(tab, "workshop", "Valve opens at most", widest)
   slide(tab, "workshop", "Time to open fully", stroke)
+  slide(tab, "workshop", "Strength", strength)
   if boiler_sags { tab.click(css("#workshop [role=switch]")) }
 
   expect tab.texts(css("#workshop .setting"))[3..] == [
@@ -106,10 +135,11 @@ test "with every knob moved, the charts keep the delay, the limits and the meani
     "{delay / 10}.{delay % 10} s",
     "{widest}%",
     if stroke == 0 { "instant" } else { "{stroke} s" },
+    "×{strength / 10}.{strength % 10}",
   ]
 
   rig = Rig { delay, valve: Valve { widest: widest * percent, stroke: stroke * 10 }, boiler_sags }
-  run = steer(rig, Tuning { present, accumulated, rate, cap: cap * percent }).run
+  run = steer(rig, Tuning { present, accumulated, rate, strength, cap: cap * percent }).run
   openings = drawn(tab, "#workshop .opening")
   readings = drawn(tab, "#workshop .reading")
   expect openings == run.openings.map(opening => opening / 100)

@@ -1,5 +1,5 @@
 // The sliders that a figure can offer, and what each one sets.
-import ./controller { Tuning, unit_gain }
+import ./controller { Tuning, strongest, unit_gain, weakest }
 import ./rig { Rig }
 import ./units { percent, steps_per_second }
 import ./words
@@ -18,6 +18,7 @@ pub table Knob | label: Str            | low: Int | high: Int | step: Int {
   stroke       | "Time to open fully"  | 0        | 30        | 1
   cap          | "Accumulation cap"    | 0        | no_cap    | 1
   sag          | "Boiler sags at 25 s" | 0        | 1         | 1
+  strength     | "Strength"            | weakest  | strongest | 1
 }
 
 // Where a knob's slider stands.
@@ -31,6 +32,7 @@ pub fn Settings.get(self, knob: Knob) -> Int {
     :stroke => @rig.valve.stroke / steps_per_second
     :cap => @tuning.cap.map(cap => cap / percent) else no_cap
     :sag => if @rig.boiler_sags { 1 } else { 0 }
+    :strength => @tuning.strength
   }
 }
 
@@ -48,6 +50,7 @@ pub fn Settings.set(edit self, knob: Knob, position: Int) {
     :stroke => @rig.valve.stroke = position * steps_per_second
     :cap => @tuning.cap = if position == no_cap { none } else { position * percent }
     :sag => @rig.boiler_sags = position == 1
+    :strength => @tuning.strength = position
   }
 }
 
@@ -62,5 +65,6 @@ pub fn Settings.describe(self, knob: Knob) -> Text {
     :stroke => if position == 0 { "instant" } else { "{position} s" }
     :cap => if position == no_cap { "none" } else { "{position}%" }
     :sag => if position == 1 { "on" } else { "off" }
+    :strength => words.times(position)
   }
 }

@@ -14,7 +14,7 @@ pub fn Scale.down(self, value: Int) -> F64 { 100.0 * F64(@high - value) / F64(@h
 
 // The percentages to label on the valve's chart. More than six gaps would crowd them on a phone.
 pub fn percent_ticks(scale: Scale) -> List<Int> {
-  gap = [50, 100, 200].first_where(gap => scale.high - scale.low <= 6 * gap * 100) else 500
+  gap = [50, 100, 200, 500].first_where(gap => scale.high - scale.low <= 6 * gap * 100) else 1000
   List.filled_by(scale.high.ceil_div(gap * 100), i => i * gap)
 }
 
@@ -60,3 +60,4 @@ expect Scale { low: -50, high: 150 }.view_box() == "0 -150 600 200"
 expect Scale { low: -50, high: 150 }.down(100) == 25.0
 expect percent_ticks(Scale { low: -6500, high: 15_000 }) == [0, 50, 100]
 expect percent_ticks(Scale { low: -6500, high: 28_000 }) == [0, 100, 200]
+expect percent_ticks(Scale { low: -6500, high: 330_000 }) == [0, 1000, 2000, 3000]

@@ -59,6 +59,26 @@ test "the map answers to the cap, the rate gain and both of the valve's limits" 
   expect tab.count(css(".map rect")) == count and tab.count(css(".map rect.safe")) == safe
 }
 
+test "every square is run at her strength, and the ring and the gains stay where they were" {
+  tab = open_tab("/")
+  ring = tab.attribute(css(".map .marker"), "style")
+  for (strength, settled, safe) in [(5, 532, 382), (20, 138, 42)] {
+    slide(tab, "workshop", "Strength", strength)
+    wait(1s)
+    expect heading(tab) == "Tunings that settle: {settled} of 861, {safe} safely"
+    expect tab.texts(css("#workshop .setting"))[..3] == ["3.0", "0.40", "2.5"]
+    expect tab.attribute(css(".map .marker"), "style") == ring
+  }
+
+  tab.tap(css(".map .field"))
+  expect gains(tab) == ["5.0", "0.60"]
+    and tab.texts(css("#workshop .strength .setting")) == ["×2.0"]
+  choose(tab, "workshop", "Nightmare")
+  wait(1s)
+  expect tab.texts(css("#workshop .strength .setting")) == ["×1.0"]
+  expect heading(tab) == "Tunings that settle: 12 of 861, 2 safely"
+}
+
 test "the map answers to the boiler's sag" {
   tab = open_tab("/")
   wait(1s)

@@ -108,9 +108,9 @@ pub fn first_scald(run: Run) -> Step? {
 
 // How a run is shown among many others.
 pub table Safety | label: Str {
-  safe | "safe"
-  scalded | "settled but scalded"
-  unsettled | "not settled"
+  safe           | "safe"
+  scalded        | "settled but scalded"
+  unsettled      | "not settled"
 }
 
 pub spec fn Safety.is_true_of(self, run: Run) -> Bool {
@@ -126,7 +126,9 @@ pub fn safety(run: Run) -> Safety {
   claim result.is_true_of(run)
 
   // Nobody is told "safe" of a shower that was ever too hot to stand under.
-  claim if result == :safe { every reading in run.readings { reading <= 43 * degree } }
+  claim if result == :safe {
+    every reading in run.readings { reading <= 43 * degree }
+  }
 
   if judge(run) is not :settled(_) { return :unsettled }
   if first_scald(run) is none { :safe } else { :scalded }

@@ -1,4 +1,5 @@
 // How the page prints its quantities.
+import ./controller { Strength }
 import ./units { Step, Temperature, percent, steps_per_second }
 import ./verdict { in_tenths, target }
 
@@ -21,6 +22,8 @@ pub fn percentage(opening: Int) -> Text {
   if opening < 0 and whole > 0 { "−{whole}%" } else { "{whole}%" }
 }
 
+pub fn times(strength: Strength) -> Text { "×{tenths(strength)}" }
+
 fn tenths(count: Int) -> Text { "{count / 10}.{count % 10}" }
 
 expect seconds(0) == "0.0 s" and seconds(307) == "30.7 s"
@@ -28,4 +31,5 @@ expect celsius(379_600_000) == "38.0°C" and celsius(390_200_000) == "39.1°C"
 expect off_target(265_400_000) == "11.5°" and off_target(390_200_000) == "1.1°"
 expect celsius(430_080_000) == "43.1°C" and off_target(430_080_000) == "5.1°"
 expect celsius(430_000_000) == "43.0°C" and off_target(430_000_000) == "5.0°"
+expect times(2) == "×0.2" and times(30) == "×3.0"
 expect percentage(465_000) == "47%" and percentage(-114_999) == "−11%" and percentage(-4999) == "0%"
