@@ -18,6 +18,7 @@ view Page() {
     <essay.Accumulated/>
     <essay.Rate/>
     <essay.Pipe/>
+    <essay.Strength/>
     <essay.Limits/>
     <essay.Cap/>
     <essay.Workshop/>

@@ -124,8 +124,8 @@ fn expect_nothing_cut_off(tab: BrowserTab, lesson: Lesson) {
 test "every line and band fits its chart, in each experiment and at each end of each slider" {
   set_time_limit(120s)
   lesson = each(
-    lessons.present, lessons.accumulated, lessons.rate, lessons.pipe, lessons.limits, lessons.cap,
-    lessons.workshop,
+    lessons.present, lessons.accumulated, lessons.rate, lessons.pipe, lessons.strength,
+    lessons.limits, lessons.cap, lessons.workshop,
   )
   tab = open_tab("/")
   for experiment in lesson.experiments {

@@ -121,17 +121,36 @@ pub view Pipe() {
   </Chapter>
   <Figure lesson={lessons.pipe}/>
   <p class="prose">
-    "It looks like a controller that isn't trying hard enough, and the temptation is to turn it up. "
-    "But it's already doing too much in the time that it takes to hear back. The cure is to turn it "
-    <em>"down"</em>", and accept that a long pipe can't be hurried."
+    "It looks like a controller that isn't trying hard enough, and the temptation is to turn it up."
+  </p>
+}
+
+pub view Strength() {
+  <Chapter kicker="The temptation" title="Go on, turn it up">
+    <p>
+      "Here is one knob for the whole controller. Its "<em>"strength"</em>" multiplies all three "
+      "gains at once, so at ×2.0 each term answers twice as hard. As you move it, the ×1.0 run "
+      "stays behind as a dashed line."
+    </p>
+    <p>
+      "Turn it up a notch at a time, and find where it starts to scald. Then lengthen the pipe, and "
+      "try again."
+    </p>
+  </Chapter>
+  <Figure lesson={lessons.strength}/>
+  <p class="prose">
+    "It scalds before it stops settling, and the longer the pipe, the less it takes. The "
+    "controller was never too weak. It's already doing too much in the time that it takes to hear "
+    "back. The cure is to turn it "<em>"down"</em>", and accept that a long pipe can't be hurried."
   </p>
 }
 
 pub view Limits() {
   <Chapter kicker="The second surprise" title="A real valve can't keep up">
     <p>
-      "Go back to the three second pipe. So far the valve has leapt to wherever it was sent, between "
-      "shut and fully open. A real one may be too small for the job, and its motor takes time to turn."
+      "Go back to the three second pipe, and the controller as it was tuned. So far the valve has "
+      "leapt to wherever it was sent, between shut and fully open. A real one may be too small for "
+      "the job, and its motor takes time to turn."
     </p>
     <p>
       "You might expect a weaker valve to overshoot less. Limit this one, and watch the violet band."
@@ -166,11 +185,13 @@ pub view Workshop() {
     <p>
       "Here is every knob at once, and a map. Each square on it is a whole minute's run, with a "
       "different pair of gains. The green ones are safe, and the slashed yellow ones settle but "
-      "scald. The stronger the color, the sooner they settle. Everywhere else is too timid or too wild."
+      "scald. The bolder the color, the sooner they settle. Everywhere else is too timid or too "
+      "wild. Every square is run at the strength that you've set."
     </p>
     <p>
-      "Pick a square to try it. The sliders can also stop between squares, so near the edge of the "
-      "green, go by the verdict on your own run. Then lengthen the pipe, and watch the island sink."
+      "Pick a square to try it. The gain sliders can also stop between squares, so near the edge "
+      "of the green, go by the verdict on your own run. Then lengthen the pipe, and watch the "
+      "island sink."
     </p>
   </Chapter>
   <Figure lesson={lessons.workshop}/>

@@ -1,6 +1,8 @@
 // The controller written out, with as many terms as the essay has reached.
 import ./bands { Term }
+import ./controller { unit_strength }
 import ./knobs { Knob, Settings }
+import ./words
 
 table gain_of(term: Term) -> Knob {
   :present     => :present
@@ -14,6 +16,12 @@ table multiplies(term: Term) -> Str {
   :rate        => "error's growth, in °C/s"
 }
 
+// The gain in effect. At ×1.0 it reads just as it does on its slider.
+fn gain(settings: Settings, knob: Knob) -> Text {
+  if settings.tuning.strength == unit_strength { return settings.describe(knob) }
+  words.thousandths(settings.tuning.in_effect(settings.get(knob)))
+}
+
 pub view Formula(settings: Settings, shown: List<Term>) {
   <div class="formula">
     <p class="eyebrow">"Percent asked of the valve"</p>
@@ -22,7 +30,7 @@ pub view Formula(settings: Settings, shown: List<Term>) {
         <span>
           if i == 0 { "=" } else { "+" }
         </span>
-        <b>{settings.describe(gain_of(term))}</b>
+        <b>{gain(settings, gain_of(term))}</b>
         <span>"× {multiplies(term)}"</span>
       </p>
     }

@@ -147,6 +147,35 @@ pub const pipe = Lesson {
   ],
 }
 
+pub const strength = Lesson {
+  id: "strength",
+  title: "The same controller, turned up or down",
+  knobs: [:strength, :delay],
+  baseline: Baseline { label: "at ×1.0", resets: [:strength] },
+  experiments: [
+    Experiment {
+      label: "As tuned",
+      settings: Settings { tuning: well_tuned },
+      note: "Quick and safe. How far can you turn it up before it hurts someone?",
+    },
+    Experiment {
+      label: "Turned up",
+      settings: Settings { tuning: Tuning { ..well_tuned, strength: 20 } },
+      note: "Twice the effort. It scalds, and takes more than twice as long to settle.",
+    },
+    Experiment {
+      label: "Long pipe, turned up",
+      settings: Settings { rig: Rig { delay: 60 }, tuning: Tuning { ..well_tuned, strength: 15 } },
+      note: "It was swinging already. Trying harder only makes the swings wider.",
+    },
+    Experiment {
+      label: "Long pipe, turned down",
+      settings: Settings { rig: Rig { delay: 60 }, tuning: Tuning { ..well_tuned, strength: 4 } },
+      note: "Less than half the effort. It takes its time, and nobody is hurt.",
+    },
+  ],
+}
+
 const slow = Rig { valve: Valve { stroke: 20 * steps_per_second } }
 
 pub const limits = Lesson {

@@ -76,6 +76,52 @@ test "at every length, the line leaves 15 degrees at the stated step" {
   }
 }
 
+test "turned up, the controller scalds from ×1.5, and the formula has the gains in effect" {
+  tab = open_tab("/")
+  expect outcome(tab, "strength")[0] == "Settled at 7.8 s"
+  expect tab.texts(css("#strength .formula b")) == ["3.0", "0.40", "2.5"]
+  slide(tab, "strength", "Strength", 14)
+  expect outcome(tab, "strength")[0] == "Settled at 12.6 s"
+  expect tab.is_visible(css("#strength .outcome.good"))
+  slide(tab, "strength", "Strength", 15)
+  expect outcome(tab, "strength") == [
+    "Settled at 12.8 s, but scalded",
+    "It stays in the band from then on. Overshoot: 5.1°. Scalded at 8.9 s.",
+  ]
+  expect tab.texts(css("#strength .formula b")) == ["4.5", "0.6", "3.75"]
+  choose(tab, "strength", "Turned up")
+  expect tab.texts(css("#strength .setting")) == ["×2.0", "3.0 s"]
+  expect outcome(tab, "strength")[0] == "Settled at 21.0 s, but scalded"
+}
+
+test "on a long pipe, turning it up is worse than ×1.0, and turning it down is safe" {
+  tab = open_tab("/")
+  slide(tab, "strength", "Time in the pipe", 60)
+  expect tab.count(css("#strength path.compared")) == 0
+  as_tuned = drawn(tab, "#strength .reading")
+  choose(tab, "strength", "Long pipe, turned up")
+  expect tab.texts(css("#strength .setting")) == ["×1.5", "6.0 s"]
+  expect outcome(tab, "strength")
+    == ["Not settled", "It ends 1.9° too hot. Overshoot: 16.9°. Scalded at 10.8 s."]
+  expect drawn(tab, "#strength path.compared") == as_tuned
+  expect tab.texts(css("#strength .key.compared")) == ["at ×1.0"]
+  choose(tab, "strength", "Long pipe, turned down")
+  expect tab.texts(css("#strength .setting")) == ["×0.4", "6.0 s"]
+  expect outcome(tab, "strength")
+    == ["Settled at 22.8 s", "It stays in the band from then on. No overshoot."]
+}
+
+test "she gets to turn it up after the pipe's figure, and before she's told the cure" {
+  screen = open_tab("/").screen()
+  places = [
+    "Overshoot at each pipe length",
+    "Long pipe, turned up",
+    "The cure is to",
+    "A real valve",
+  ].map(words => screen.bytes.find_bytes(words) else panic("{words} is missing"))
+  expect places == places.sorted()
+}
+
 test "a narrow valve stays under its limit, and overshoots more" {
   tab = open_tab("/")
   expect outcome(tab, "limits")[0] == "Settled at 7.8 s"
@@ -147,7 +193,7 @@ test "a cap that's too low leaves the water cold, and the slider's last notch re
   expect tab.texts(css("#cap .setting")) == ["none"] and tab.count(css("#cap line.cap")) == 0
 }
 
-const all_lessons = [present, accumulated, rate, pipe, limits, cap, workshop]
+const all_lessons = [present, accumulated, rate, pipe, strength, limits, cap, workshop]
 
 // A slider would snap to its nearest notch, and so state a delay or a limit that the run doesn't
 // have.
