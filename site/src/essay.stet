@@ -133,8 +133,9 @@ pub view Strength() {
       "stays behind as a dashed line."
     </p>
     <p>
-      "Turn it up a notch at a time, and find where it starts to scald. Then lengthen the pipe, and "
-      "try again."
+      "The strip under the slider has a cell for each strength, and the green ones are the safe "
+      <em>"margin"</em>". Turn it up a notch at a time, and see what happens past their end. Then "
+      "lengthen the pipe, and watch the margin shrink."
     </p>
   </Chapter>
   <Figure lesson={lessons.strength}/>
@@ -203,6 +204,10 @@ pub view Ending() {
       <li>
         <strong>"If it swings, try less."</strong>" A loop with a delay is often wrong because it "
         "has already done too much, and hasn't heard yet."
+      </li>
+      <li>
+        <strong>"Leave a margin."</strong>" A loop can scald someone and still settle. Find out how "
+        "far is safe, and stop well short of it."
       </li>
       <li>
         <strong>"Shorten the delay if you can."</strong>" Moving the sensor nearer the valve buys "

@@ -6,6 +6,7 @@ import ./controller { Terms, steer }
 import ./formula { Formula }
 import ./knobs { Knob, Settings }
 import ./lessons { Lesson }
+import ./margin_strip { MarginStrip }
 import ./outcome { Outcome }
 import ./picture { RigPicture }
 import ./replay { Replay }
@@ -35,6 +36,9 @@ pub view Figure(lesson: Lesson) {
             <Switch knob={knob} settings={edit @settings}/>
           } else {
             <Slider knob={knob} settings={edit @settings}/>
+          }
+          if knob == :strength {
+            <MarginStrip settings={@settings} on.choose={@settings.set(knob, value)}/>
           }
         }
       </div>

@@ -1,0 +1,11 @@
+.margin { grid-column: 1 / -1; margin-bottom: 0.4rem; }
+
+/* Each cell is centered under its notch. The thumb is 1.125rem wide, and makes 28 moves. */
+.cells { display: flex; height: 2rem; margin-inline: calc(0.5625rem - (100% - 1.125rem) / 56); }
+.cells button { display: flex; flex: 1; min-width: 0; height: 100%; min-height: 0; padding: 0.35rem 0.5px; border-radius: 0; }
+
+.swatch { flex: 1; align-self: stretch; }
+.cells [aria-pressed="true"] { z-index: 1; padding-block: 0.2rem; }
+[aria-pressed="true"] .swatch { box-shadow: 0 0 0 1px var(--card), 0 0 0 3px var(--foreground); }
+
+.advice { margin: 0.15rem 0 0; font-size: 0.9rem; font-weight: 700; text-align: center; }
