@@ -45,7 +45,7 @@ test "on a small phone, the dashed line's key can be read to its end" with test_
 fn display_heights(tab: BrowserTab) -> List<List<F64>> {
   [320, 360, 480, 490, 866, 1088, 1090].map(width => {
     tab.resize(width, 700)
-    expect not tab.overflows_horizontally(css("html, .title, .heading"))
+    expect not tab.overflows_horizontally(css("html, .title, .heading, .margin"))
     tab.bounding_boxes(css(".display")).map(box => box.height)
   })
 }
@@ -60,6 +60,9 @@ test "at any width, the longest numbers and keys fit, and move nothing" with tes
     choose(tab, figure, experiment)
   }
 
+  slide(tab, "strength", "Strength", 30)
+  slide(tab, "strength", "Time in the pipe", 80)
+  slide(tab, "strength", "Time", 140)
   expect display_heights(tab) == heights
   slide(tab, "workshop", "Valve opens at most", 30)
   slide(tab, "workshop", "Present gain", 1000)

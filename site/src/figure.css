@@ -3,10 +3,10 @@
 /* The note keeps its room when it's empty, so that nothing moves under the pointer. */
 .note { min-height: 4.2rem; margin: -0.3rem 0 0; font: italic 1rem/1.4 var(--font-serif); }
 .band { fill: var(--term); opacity: 0.75; }
-.switch { font-size: 0.9rem; }
+.switch { margin-bottom: 0.3rem; font-size: 0.9rem; }
 
 /* The map is taller than the picture that it replaces, so the charts give up some height. */
-#workshop .display { --plot-height: 8.5rem; }
+#workshop .display { --plot-height: 10.5rem; }
 
 /* On a phone the sliders come straight after the charts, so that both can be seen at once. */
 @media (max-width: 54rem) {
