@@ -56,6 +56,10 @@ const most_stored_per_step = highest_gain * strongest * (hot_supply - cold_suppl
 
 // The cap limits what's stored, and not just what's asked for, or there would be as much to unwind.
 fn Tuning.accumulate(self, stored: Int, reading: Temperature) -> Int {
+  claim if @cap is none {
+    result == stored + @accumulated * @strength * (38 * degree - reading)
+  }
+
   total = stored + @in_effect(@accumulated) * (target - reading)
   cap = @cap else return total
   total.clamp(-cap * stored_per_opening, cap * stored_per_opening)
@@ -65,6 +69,10 @@ fn Tuning.terms(self, previous: Temperature, reading: Temperature, stored: Int) 
   // The present term pushes toward the target, and the rate term leans against any movement.
   claim if reading <= target { result.present >= 0 } else { result.present <= 0 }
   claim if reading <= previous { result.rate >= 0 } else { result.rate <= 0 }
+
+  // The strength multiplies each gain before anything is rounded.
+  claim result.present == @present * @strength * (38 * degree - reading) * percent / (1000 * degree)
+  claim result.rate == @rate * @strength * (previous - reading) * 10 * percent / (1000 * degree)
 
   Terms {
     present: @in_effect(@present) * (target - reading) / per_opening,

@@ -206,7 +206,8 @@ pub view Ending() {
         "has already done too much, and hasn't heard yet."
       </li>
       <li>
-        <strong>"Leave a margin."</strong>" A loop can scald someone and still settle. Find out how "
+        <strong>"Leave a margin."</strong>
+        " A loop can scald someone and still settle. Find out how "
         "far is safe, and stop well short of it."
       </li>
       <li>

@@ -2,7 +2,8 @@
 import ./controller { Strength, Tuning, steer, strongest, weakest }
 import ./knobs { Settings }
 import ./run { Run }
-import ./verdict { Safety, is_safe, safety }
+import ./units { degree }
+import ./verdict { Safety, is_safe, safety, settles }
 import ./words
 
 // The run that a figure would show at this strength, with nothing else changed.
@@ -90,6 +91,22 @@ pub fn Margin.advise(self, hers: Strength) -> Advice {
   }
 
   :nothing_safe
+}
+
+// The harm that the margin mustn't do. If she moves the slider to a strength that it shows as safe,
+// or that its line names, her run settles and never reads above 43°C.
+pub proof fn never_misleads(settings: Settings, picked: Strength) {
+  spec margin = Margin(settings)
+  spec is_recommended = match margin.advise(settings.tuning.strength) {
+    :stretch(low, high) => low <= picked <= high
+    :turn_down(to) | :turn_up(to) => picked == to
+    :nothing_safe => false
+  }
+
+  spec run = steer(settings.rig, Tuning { ..settings.tuning, strength: picked }).run
+  claim if is_recommended or margin.cells[picked - 2].safety == :safe {
+    settles(run) and every reading in run.readings { reading <= 43 * degree }
+  }
 }
 
 pub fn Advice.text(self) -> Text {

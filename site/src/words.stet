@@ -22,7 +22,11 @@ pub fn percentage(opening: Int) -> Text {
   if opening < 0 and whole > 0 { "−{whole}%" } else { "{whole}%" }
 }
 
-pub fn times(strength: Strength) -> Text { "×{tenths(strength)}" }
+pub fn times(strength: Strength) -> Text {
+  claim result == "×{strength / 10}.{strength % 10}"
+
+  "×{tenths(strength)}"
+}
 
 // This has as many decimals as it takes to be exact, and at least one.
 pub fn thousandths(count: Int) -> Text {
