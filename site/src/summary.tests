@@ -1,3 +1,4 @@
+import ./controller { Tuning, steer }
 import ./rig { Rig }
 import ./units { percent }
 
@@ -32,4 +33,9 @@ test "a scald is told from the first reading above 43 degrees" {
 // A valve at 56% sends water at exactly 43 degrees.
 test "water at the limit never scalds" {
   expect held(56, 601).detail == "It ends 5.0° too hot. Overshoot: 5.0°."
+}
+
+test "only a run that scalds is said to" (rig: Rig, tuning: Tuning) {
+  run = steer(rig, tuning).run
+  expect summarize(run).detail.contains("Scalded") == run.readings.any(it => it > 43 * degree)
 }
