@@ -35,6 +35,22 @@ test "on a phone, a slider stays under the finger that's moving it" with test_ta
   expect tab.bounding_box(css("#workshop .display")).height == height
 }
 
+test "on a small phone, no setting's words move the workshop's sliders" with test_tabs {
+  width = each(330, 340)
+  tab = open_tab("/")
+  tab.resize(width, 700)
+  height = tab.bounding_box(css("#workshop .knobs")).height
+  for (label, position) in [
+    ("Time to open fully", 5),
+    ("Accumulation cap", 5),
+    ("Valve opens at most", 30),
+    ("Present gain", 1000),
+  ] {
+    slide(tab, "workshop", label, position)
+    expect tab.bounding_box(css("#workshop .knobs")).height == height
+  }
+}
+
 test "on a small phone, the dashed line's key can be read to its end" with test_tabs {
   tab = open_tab("/")
   tab.resize(320, 600)

@@ -15,5 +15,8 @@
   #workshop .knobs { grid-template-columns: 1fr 1fr; align-items: end; gap: 0.2rem 1rem; }
   #workshop .strength { grid-column: 1 / -1; }
   #workshop .knob, #workshop .switch { font-size: 0.72rem; }
-  #workshop .setting { min-width: 2.3em; text-align: end; }
+
+  /* A setting has room for its longest words, or its label would wrap and unwrap as it's dragged. */
+  #workshop .setting { min-width: 2.7em; text-align: end; }
+  #workshop .stroke .setting { min-width: 3.5em; }
 }
