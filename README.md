@@ -2,8 +2,8 @@
 
 An interactive essay on why turning a controller up can make things worse. You first hold a shower
 at 38°C by hand, through a pipe that takes three seconds. Then you build a PID controller one
-colored band at a time, lengthen the pipe, limit the valve, and cure the windup with a cap. It ends
-with every knob at once, and a map of which gains settle.
+colored band at a time, lengthen the pipe, turn the controller up until it scalds, limit the valve,
+and cure the windup with a cap. It ends with every knob at once, and a map of which gains are safe.
 
 Drag the first valve to start its minute. Every other figure shows a whole run at once: move a
 slider or pick an experiment, and point at the charts or press play to see any moment. Nothing is
@@ -15,6 +15,12 @@ It's written in Stet, whose pages are experimental. It has only been tried in Ch
     stet prove --thorough
     stet test --thorough --scripts    # some of the tests need Chromium
     stet release                      # writes the site to site/dist
+
+## A question for the owner
+
+- **Should the pipe's figure lose its "Turned down" experiment?** The essay now tells the cure only
+  after she has tried turning it up, but that button comes a chapter earlier, and hints at it. The
+  ticket didn't name it, so it stays.
 
 ## Scalds, strength and the margin
 
@@ -30,7 +36,7 @@ It's written in Stet, whose pages are experimental. It has only been tried in Ch
 
 ## The rules that it keeps
 
-These are proved, for every run, whether a hand or a controller works the valve.
+These are proved, for every run, whether a hand or a controller works the valve, at any strength.
 
 - **A valve change reaches the sensor after exactly the stated number of steps.** Take two runs on
   one rig whose openings first differ at some step, by however little. Their readings are the same
@@ -43,26 +49,29 @@ These are proved, for every run, whether a hand or a controller works the valve.
   has to have had its whole minute, and to read from 37°C to 39°C at every step of the last ten
   seconds. Every such run is called settled, at the first step from which it stays there.
   (`verdict.stet`)
+- **A run is called safe just when it settles and never reads above 43°C.** (`verdict.stet`)
 
-The last of those is also proved of what's worked out for each place that says it.
+The last two are also proved of what's worked out for each place that says them.
 
 | | |
 |-|-|
-| The headline | It's "Settled at" the right time, in the good tone, just when the run settles. Any other finished run is "Not settled". One that's still going is "Too cold", "Too hot" or "In the band", by its latest reading. (`summary.stet`) |
+| The headline | It's "Settled at" the right time just when the run settles. That's in the good tone if the run is safe, and otherwise it's in the warning tone, and adds "but scalded". Any other finished run is "Not settled". One that's still going is "Too cold", "Too hot" or "In the band", by its latest reading. Once a run has scalded, the sentence below ends with the time of its first reading above 43°C. (`summary.stet`) |
 | The chart's mark | There is one just when the run settles, and it's at that step. (`plot.stet`) |
 | The list of runs | It has the last four, newest first, each with its own number, pipe and headline. (`logbook.stet`) |
-| The bars | There's one for each notch of the pipe's slider. It's marked as settling just when the run with that pipe, and the figure's other settings, settles. Its peak is that run's overshoot. (`bars.stet`) |
-| The map | A cell is shaded just when the run with its two gains, and every other setting as the reader has it, settles. Its shade is the quickest whose time it meets. Cells left from other settings never pass as current, and the count is given only once there are none. (`survey.stet`) |
+| The bars | There's one for each notch of the pipe's slider. It's safe, settled but scalded, or not settled, just as the run is with that pipe and the figure's other settings. Its peak is that run's overshoot. (`bars.stet`) |
+| The map | A cell is shaded just when the run with its two gains, and every other setting as the reader has it, settles. Its shade is the quickest whose time it meets, and it's marked as safe just when that run is. Cells left from other settings never pass as current, and the two counts are given only once there are none. (`survey.stet`) |
+| The margin | There's a cell for each strength from ×0.2 to ×3.0, which is true of the run with that strength and her other settings. The advice is the whole safe stretch around hers, or else the nearest safe strength, the lower on a tie, or else that there's none. Every strength that it shows as safe, or advises, gives a safe run. (`margin.stet`) |
 
 These are proved too.
 
 - A controller's run lasts the whole minute, and can't panic or hang. Only the sum of its three terms
-  moves the valve, and the accumulated term never passes its cap. (`controller.stet`)
+  moves the valve, and the accumulated term never passes its cap, at any strength. Within a step,
+  the strength multiplies each gain before anything is rounded. (`controller.stet`)
 - Each band's edges are as far apart as its term is large. The bands stack from zero with no gap or
   overlap, and add up to what the valve is asked for. The scale that's worked out for their
   chart has room for all of them. (`bands.stet`)
 - The overshoot is the hottest reading's distance above 38°C. A reading that's rounded to tenths
-  is inside the band just when the exact one is. (`verdict.stet`)
+  is inside the band, or above 43.0°C, just when the exact one is. (`verdict.stet`)
 - Setting a knob puts its slider at that position, and moves no other. (`knobs.stet`)
 
 ## What's only tested
@@ -70,14 +79,17 @@ These are proved too.
 The proofs stop at the views, since no claim can say what a view draws.
 
 - That each view gives the proved functions the right run or settings, and draws their answers. Page
-  tests read back the headline, mark, list, bars and map, with runs by hand that miss settling by a
-  single step at either end. They also read back the lines, bands, axes and pipe. Their figures were
-  worked out by hand or by a separate model.
+  tests read back the headline, mark, list, bars, map and margin, with runs by hand that miss
+  settling by a single step at either end. They also read back the lines, bands, axes, scald limit,
+  formula and pipe. Their figures were worked out by hand or by a separate model.
+- That picking one of the margin's cells sets that strength and nothing else, and the words in which
+  its advice is put.
 - That a slider's position and label mean the delay, limit or gain that the run has, and that the
   charts span the minute that's judged.
 - That the terms and the temperatures are the right sizes. Runs with generated settings are
   compared, step by step, with a textbook loop in floating point.
-- A headline's icon and the sentence under it, and how temperatures and percentages are printed.
+- A headline's icon, the rest of the sentence under it, and that a run that never scalds isn't said
+  to have. Also how temperatures, overshoots, gains and percentages are printed.
 - The outcome of each suggested experiment, and that each challenge can be met.
 - Real time, pausing, hidden tabs, interrupted drags, scrolling by touch, and fitting a phone.
 
@@ -92,7 +104,11 @@ map isn't advanced, are checked on every call. Nothing checks the style sheets' 
   run would count whenever the minute happened to end as it crossed the band.
 - The valve has two limits, how far it opens and how fast. The first alone gives only a little
   overshoot, since it also limits how hot the water can get.
-- While the map is being redone, the cells from earlier settings stay, drawn faintly.
+- While the map is being redone, the cells from earlier settings stay, in gray, so that none
+  passes for safe.
+- In the bars and the margin, safe is solid green, scalded is striped yellow, and not settled is
+  hollow red. On the map a scalded square is yellow with a slash, and is still shaded by its time.
+- Away from ×1.0, the formula gives each gain with just the decimals that make it exact.
 - The rate term looks at the sensor and not at the target, so it gives no kick at the first step.
 - The valve's chart shows −65% to 150%, and more when the bands need it.
 
@@ -107,9 +123,9 @@ All of it is in site/src, with each file's tests and styles beside it.
 | | |
 |-|-|
 | The rules | `units`, `valve`, `rig`, `run`, `controller`, `verdict` |
-| What's worked out for show | `bands`, `plot`, `pipework`, `survey`, `bars`, `summary`, `logbook`, `words` |
+| What's worked out for show | `bands`, `plot`, `pipework`, `survey`, `bars`, `margin`, `summary`, `logbook`, `words` |
 | The essay | `app`, `essay`, `lessons`, `knobs` |
-| The figures | `hand`, `attempts`, `figure`, `picture`, `charts`, `replay`, `working`, `formula`, `outcome`, `sweep`, `tuning_map` |
+| The figures | `hand`, `attempts`, `figure`, `picture`, `charts`, `replay`, `working`, `formula`, `outcome`, `sweep`, `tuning_map`, `margin_strip`, `safety_key` |
 
 It uses Stet's look, icons and tooltips, and the browser's own sliders. Of Stet's other parts, it
 leaves widgets/range_slider since each slider has one thumb, widgets/tabs since the experiments are
