@@ -34,6 +34,19 @@ It's written in Stet, whose pages are experimental. It has only been tried in Ch
   nearest safe one, the lower on a tie, or says that there's none. Every strength that it calls
   safe, or sends her to, gives a safe run when she picks it.
 
+## The scald cut-off
+
+- Only the workshop has the switch. It starts off, and the experiments turn it off.
+- With it on, the cut-off **acts** at just the steps at which the sensor reads above 43°C, however
+  many times that happens. It then asks the valve to shut, in place of what the terms ask.
+- The valve's limits outrank it. An instant valve is shut at that very step, and a slow one closes
+  at its own speed.
+- The three terms are worked out and drawn all the while, and the accumulated one keeps its cap.
+- The valve's chart shades the steps at which it acts, and at those alone the line of terms says
+  "cut off". The verdict, the margin and the map follow the switch, and her last run by hand stays.
+- The switch changes no reading up to and including the first above 43°C. So it never hides a
+  scald, and never changes which runs are safe. With it off, only the terms move the valve.
+
 ## The rules that it keeps
 
 These are proved, for every run, whether a hand or a controller works the valve, at any strength.
