@@ -16,12 +16,6 @@ It's written in Stet, whose pages are experimental. It has only been tried in Ch
     stet test --thorough --scripts    # some of the tests need Chromium
     stet release                      # writes the site to site/dist
 
-## A question for the owner
-
-- **Should the pipe's figure lose its "Turned down" experiment?** The essay now tells the cure only
-  after she has tried turning it up, but that button comes a chapter earlier, and hints at it. The
-  ticket didn't name it, so it stays.
-
 ## Scalds, strength and the margin
 
 - A run **scalds** if the sensor ever reads above 43°C. It's **safe** if it settles and never
@@ -125,9 +119,10 @@ map isn't advanced, are checked on every call. Nothing checks the style sheets' 
 - The rate term looks at the sensor and not at the target, so it gives no kick at the first step.
 - The valve's chart shows −65% to 150%, and more when the bands need it.
 
-The owner has decided two more. The workshop's gain sliders are finer than the map, so near the
+The owner has decided three more. The workshop's gain sliders are finer than the map, so near the
 island's shore the ring can be on green for a run that isn't safe, and the essay says to go by the
-headline. And the page saves nothing, and has no undo.
+headline. The page saves nothing, and has no undo. And the pipe's figure has no experiment that
+turns the gains down, since that would give the cure away.
 
 ## The code
 

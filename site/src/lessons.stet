@@ -136,14 +136,6 @@ pub const pipe = Lesson {
       settings: Settings { rig: Rig { delay: 80 }, tuning: well_tuned },
       note: "Scalding, then cold, then scalding again.",
     },
-    Experiment {
-      label: "Turned down",
-      settings: Settings {
-        rig: Rig { delay: 80 },
-        tuning: Tuning { present: 120, accumulated: 14, rate: 250 },
-      },
-      note: "The same long pipe, with the first two gains cut by more than half.",
-    },
   ],
 }
 

@@ -62,8 +62,14 @@ test "a longer pipe spoils the tuning, and turning the gains down mends it" {
   choose(tab, "pipe", "Longest")
   expect outcome(tab, "pipe")
     == ["Not settled", "It ends 11.4° too cold. Overshoot: 18.7°. Scalded at 13.4 s."]
-  choose(tab, "pipe", "Turned down")
-  expect outcome(tab, "pipe")[0] == "Settled at 24.7 s"
+  slide(tab, "workshop", "Time in the pipe", 80)
+  slide(tab, "workshop", "Present gain", 120)
+  slide(tab, "workshop", "Accumulated gain", 14)
+  expect outcome(tab, "workshop")[0] == "Settled at 24.7 s"
+}
+
+test "the pipe's figure doesn't give the cure away" {
+  expect open_tab("/").texts(css("#pipe .choices button")) == ["As tuned", "Longer", "Longest"]
 }
 
 test "at every length, the line leaves 15 degrees at the stated step" {

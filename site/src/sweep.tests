@@ -23,10 +23,20 @@ test "a bar has the height of its overshoot, and chooses its pipe" {
   expect tab.attribute(css("#pipe [aria-pressed=true] .bar"), "style") == "height: 47%;"
 }
 
+// The pipe's figure has only one tuning, so the other is given to the bars directly.
 test "the bars follow the tuning" {
+  as_tuned = Tuning { present: 300, accumulated: 40, rate: 250 }
+  turned_down = Tuning { ..as_tuned, present: 120, accumulated: 14 }
+  gentle = bars.at_every_length(Settings { tuning: turned_down })
+  expect words.off_target(gentle[14].peak) == "0.1°" and gentle.all(bar => bar.safety == :safe)
+
   tab = open_tab("/")
-  choose(tab, "pipe", "Turned down")
-  expect tab.texts(css("#pipe .bar b")) == ["0.1°"]
+  choose(tab, "pipe", "Longest")
+  expect tab.texts(css("#pipe .bar b")) == ["18.7°"]
+  for i, bar in bars.at_every_length(Settings { tuning: as_tuned }) {
+    expect tab.name_of(css("#pipe .bars button:nth-child({i + 1})"))
+      == "{words.seconds(bar.delay)}: {words.off_target(bar.peak)}, {bar.safety.label}"
+  }
 }
 
 // By a model in floating point, the pipes up to 3.5 s are safe, and those up to 5.5 s settle.
