@@ -1,9 +1,10 @@
-// The automatic controller, which asks the valve for the sum of three terms.
+// The automatic controller, which asks the valve for the sum of three terms, unless its scald
+// cut-off overrules them.
 import ./rig { Rig }
 import ./run { Run }
 import ./units { Opening, Temperature, cold_supply, degree, fully_open, hot_supply, last_step }
 import ./units { percent, steps_per_second }
-import ./verdict { target }
+import ./verdict { scald_limit, target }
 
 // A gain is counted in hundredths, so 250 is a gain of 2.5.
 pub const unit_gain = 100
@@ -28,6 +29,15 @@ pub data Tuning {
   strength: Strength = unit_strength,
   // The most that the accumulated term may ask for, either way, at any strength.
   cap: Opening? = none,
+  // Whether the valve is asked to shut for as long as the sensor reads a scald.
+  has_cut_off: Bool = false,
+}
+
+// Whether the cut-off acts at a step with this reading.
+pub fn Tuning.cuts_off(self, reading: Temperature) -> Bool {
+  claim result == (@has_cut_off and reading > 43 * degree)
+
+  @has_cut_off and reading > scald_limit
 }
 
 // What a term asks for, in the units of an Opening. It may be negative. The highest gain, at full
@@ -86,7 +96,7 @@ pub data Steered { run: Run, terms: List<Terms> }
 
 pub fn steer(rig: Rig, tuning: Tuning) -> Steered {
   claim result.run.rig == rig and result.run.size() == result.terms.size == last_step + 1
-  claim follows_terms(result.run, result.terms)
+  claim follows_orders(tuning, result.run, result.terms)
   claim keeps_cap(tuning, result.terms)
   claim never panics
   claim terminates
@@ -97,7 +107,7 @@ pub fn steer(rig: Rig, tuning: Tuning) -> Steered {
     invariant run.rig == rig and run.size() == history.size
 
     // What's claimed of the whole run holds of the steps so far.
-    invariant follows_terms(run, history) and keeps_cap(tuning, history)
+    invariant follows_orders(tuning, run, history) and keeps_cap(tuning, history)
 
     // The total grows too slowly to overflow, or to leave a Demand's range.
     invariant stored.abs() <= run.size() * most_stored_per_step
@@ -105,17 +115,21 @@ pub fn steer(rig: Rig, tuning: Tuning) -> Steered {
     reading = run.next_reading()
     stored = tuning.accumulate(stored, reading)
     terms = tuning.terms(run.reading(run.size() - 1), reading, stored)
-    run.advance(terms.sum())
+
+    // The cut-off can only ask, as the terms do, so a slow valve still takes its time to shut.
+    run.advance(if tuning.cuts_off(reading) { 0 } else { terms.sum() })
     history.push(terms)
   }
 
   Steered { run, terms: history }
 }
 
-// Nothing but the three terms moves the valve.
-spec fn follows_terms(run: Run, history: [Terms]) -> Bool {
+// The valve is asked to shut while the cut-off acts. Otherwise nothing but the three terms moves
+// it.
+spec fn follows_orders(tuning: Tuning, run: Run, history: [Terms]) -> Bool {
   every step, terms in history {
-    run.opening(step) == run.rig.valve.follow(run.opening(step - 1), terms.sum())
+    asked = if tuning.has_cut_off and run.reading(step) > 43 * degree { 0 } else { terms.sum() }
+    run.opening(step) == run.rig.valve.follow(run.opening(step - 1), asked)
   }
 }
 

@@ -31,6 +31,7 @@ test "doubling the strength is just doubling the gains" (rig: Rig, tuning: Tunin
     accumulated: half.accumulated * 2,
     rate: half.rate * 2,
     cap: tuning.cap,
+    has_cut_off: tuning.has_cut_off,
   }
 
   expect steer(rig, half) == steer(rig, doubled)
@@ -64,7 +65,7 @@ test "no tuning of the present term alone settles, at any length of pipe" {
 
 // The textbook's loop, in floats and plain units, with a real queue for a pipe. At each step it's
 // given the real run's opening to send down the pipe, since an unstable loop would otherwise blow
-// the rounding up.
+// the rounding up. For the same reason, it's the real run's reading that trips the cut-off.
 fn expect_textbook(rig: Rig, tuning: Tuning) {
   run = steer(rig, tuning).run
   strength = F64(tuning.strength) / 10.0
@@ -77,8 +78,9 @@ fn expect_textbook(rig: Rig, tuning: Tuning) {
       integral = integral.clamp(F64(-cap) / 10_000.0, F64(cap) / 10_000.0)
     }
 
-    asked = strength * (F64(tuning.present) * (38.0 - sensor) - F64(tuning.rate) * slope) / 100.0
+    sum = strength * (F64(tuning.present) * (38.0 - sensor) - F64(tuning.rate) * slope) / 100.0
       + integral
+    asked = if tuning.has_cut_off and run.readings[step] > 430_000_000 { 0.0 } else { sum }
     reach = if rig.valve.stroke == 0 { 100.0 } else { 100.0 / F64(rig.valve.stroke) }
     expected =
       asked.clamp(valve - reach, valve + reach).clamp(0.0, F64(rig.valve.widest) / 10_000.0)
@@ -101,4 +103,30 @@ test "every step agrees with the textbook's loop" (rig: Rig, tuning: Tuning) {
 test "so does a run that meets both limits, the cap and the sag" {
   rig = Rig { delay: 45, valve: Valve { widest: 70 * percent, stroke: 150 }, boiler_sags: true }
   expect_textbook(rig, Tuning { present: 300, accumulated: 40, rate: 250, cap: 60 * percent })
+}
+
+const cutting_off = Tuning { present: 300, accumulated: 40, rate: 250, has_cut_off: true }
+
+test "so does a run that's cut off, whatever its valve and its cap" {
+  (stroke, cap) = each((0, 100), (0, 60), (30, 100), (200, 100))
+  rig = Rig { delay: 50, valve: Valve { stroke } }
+  tuning = Tuning { ..cutting_off, strength: 20, cap: cap * percent }
+  expect steer(rig, tuning).run.readings.any(reading => tuning.cuts_off(reading))
+  expect_textbook(rig, tuning)
+}
+
+test "the cut-off acts above 43 degrees, and not at 43" {
+  expect cutting_off.cuts_off(43 * degree + 1) and not cutting_off.cuts_off(43 * degree)
+  expect not Tuning {}.cuts_off(hot_supply)
+}
+
+test "the cut-off can't shut a slow valve any faster than its stroke" {
+  run = steer(Rig { valve: Valve { stroke: 200 } }, cutting_off).run
+
+  // It reads above 43 degrees from 19.7 s to 33.6 s, and the valve moves half a percent a step.
+  for step in 197..=336 {
+    expect run.openings[step - 1] - run.openings[step] == percent / 2
+  }
+
+  expect run.openings[337] - run.openings[336] == percent / 2
 }
