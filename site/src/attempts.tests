@@ -1,5 +1,5 @@
 import test_tabs { BrowserTab, css, open_tab, wait }
-import ./helpers { drawn, slide }
+import ./helpers { drawn, flip, slide }
 
 with test_tabs
 
@@ -54,7 +54,7 @@ test "a run by hand isn't compared with a controller whose valve or boiler diffe
   hold(tab, 70)
   expect tab.count(css("#workshop path.compared")) == 1
   if change == "Boiler" {
-    tab.click(css("#workshop [role=switch]"))
+    flip(tab, "workshop", "Boiler sags at 25 s")
   } else {
     slide(tab, "workshop", change, 30)
   }
@@ -67,5 +67,12 @@ test "of two runs by hand on one rig, the workshop shows the later" {
   hold(tab, 70)
   tab.click("Start over")
   hold(tab, 30)
+  expect drawn(tab, "#workshop path.compared") == drawn(tab, "#hand .reading")
+}
+
+test "her run by hand is still drawn with the scald cut-off on" {
+  tab = open_tab("/")
+  hold(tab, 70)
+  flip(tab, "workshop", "Scald cut-off")
   expect drawn(tab, "#workshop path.compared") == drawn(tab, "#hand .reading")
 }

@@ -1,5 +1,5 @@
 import test_tabs { BrowserTab, css, open_tab }
-import ./helpers { choose, drawn, range_shown, slide }
+import ./helpers { choose, drawn, flip, range_shown, slide }
 import ./knobs { Knob }
 import ./lessons { Lesson }
 
@@ -133,7 +133,7 @@ test "every line and band fits its chart, in each experiment and at each end of 
     expect_nothing_cut_off(tab, lesson)
   }
 
-  for knob in lesson.knobs.filter(knob => knob != Knob.sag) {
+  for knob in lesson.knobs.filter(knob => not knob.is_switch()) {
     for position in [knob.low, knob.high] {
       slide(tab, lesson.id, knob.label, position)
       expect_nothing_cut_off(tab, lesson)
@@ -166,7 +166,7 @@ test "on a small phone, the strongest controller's bands and labels fit" {
   }
 
   slide(tab, "workshop", "Valve opens at most", widest)
-  if boiler_sags { tab.click(css("#workshop [role=switch]")) }
+  if boiler_sags { flip(tab, "workshop", "Boiler sags at 25 s") }
   expect_nothing_cut_off(tab, lessons.workshop)
   labels = tab.bounding_boxes(css("#workshop .valve .tick"))
   expect every i in 1..labels.size { labels[i - 1].y - labels[i].y >= 14.0 }

@@ -194,6 +194,12 @@ pub view Workshop() {
       "of the green, go by the verdict on your own run. Then lengthen the pipe, and watch the "
       "island sink."
     </p>
+    <p>
+      "Why not just shut the valve when the water is too hot? Turn the strength up until it scalds, "
+      "and try the "<em>"scald cut-off"</em>". Whenever the sensor reads above 43°C, it overrules "
+      "the controller, and shuts the valve as fast as the valve can go. It comes too late because "
+      "it reads old news too: by then the scalding water has already come down the pipe."
+    </p>
   </Chapter>
   <Figure lesson={lessons.workshop}/>
 }

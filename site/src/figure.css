@@ -13,6 +13,7 @@
   .knobs { order: -1; }
   #workshop .display { --plot-height: 5.75rem; }
   #workshop .knobs { grid-template-columns: 1fr 1fr; align-items: end; gap: 0.2rem 1rem; }
+  #workshop .stroke { grid-row: span 2; }
   #workshop .strength { grid-column: 1 / -1; }
   #workshop .knob, #workshop .switch { font-size: 0.72rem; }
 

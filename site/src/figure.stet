@@ -32,7 +32,7 @@ pub view Figure(lesson: Lesson) {
       <Outcome summary={summarize(@steered.run)}/>
       <div class="knobs">
         for knob in lesson.knobs {
-          if knob == :sag {
+          if knob.is_switch() {
             <Switch knob={knob} settings={edit @settings}/>
           } else {
             <Slider knob={knob} settings={edit @settings}/>

@@ -1,6 +1,6 @@
 import test_tabs { css, open_tab }
 import ./controller { Tuning }
-import ./helpers { choose, drawn, outcome, range_shown, slide }
+import ./helpers { choose, drawn, flip, outcome, range_shown, slide }
 import ./rig { Rig }
 import ./units { degree, percent }
 import ./valve { Valve }
@@ -128,7 +128,7 @@ test "with every knob moved, the charts keep the delay, the limits and the meani
   slide(tab, "workshop", "Valve opens at most", widest)
   slide(tab, "workshop", "Time to open fully", stroke)
   slide(tab, "workshop", "Strength", strength)
-  if boiler_sags { tab.click(css("#workshop [role=switch]")) }
+  if boiler_sags { flip(tab, "workshop", "Boiler sags at 25 s") }
 
   expect tab.texts(css("#workshop .setting"))[3..] == [
     "{cap}%",

@@ -27,3 +27,7 @@ pub fn choose(tab: BrowserTab, figure: Str, label: Str) {
 pub fn slide(tab: BrowserTab, figure: Str, label: Str, position: Int) {
   tab.type(css("#{figure} input[aria-label='{label}']"), "{position}")
 }
+
+pub fn flip(tab: BrowserTab, figure: Str, label: Str) {
+  tab.click(css("#{figure} label", text: label))
+}

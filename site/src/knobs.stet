@@ -18,8 +18,11 @@ pub table Knob | label: Str            | low: Int | high: Int | step: Int {
   stroke       | "Time to open fully"  | 0        | 30        | 1
   cap          | "Accumulation cap"    | 0        | no_cap    | 1
   sag          | "Boiler sags at 25 s" | 0        | 1         | 1
+  cut_off      | "Scald cut-off"       | 0        | 1         | 1
   strength     | "Strength"            | weakest  | strongest | 1
 }
+
+pub fn Knob.is_switch(self) -> Bool { self is :sag | :cut_off }
 
 // Where a knob's slider stands.
 pub fn Settings.get(self, knob: Knob) -> Int {
@@ -32,6 +35,7 @@ pub fn Settings.get(self, knob: Knob) -> Int {
     :stroke => @rig.valve.stroke / steps_per_second
     :cap => @tuning.cap.map(cap => cap / percent) else no_cap
     :sag => if @rig.boiler_sags { 1 } else { 0 }
+    :cut_off => if @tuning.has_cut_off { 1 } else { 0 }
     :strength => @tuning.strength
   }
 }
@@ -50,6 +54,7 @@ pub fn Settings.set(edit self, knob: Knob, position: Int) {
     :stroke => @rig.valve.stroke = position * steps_per_second
     :cap => @tuning.cap = if position == no_cap { none } else { position * percent }
     :sag => @rig.boiler_sags = position == 1
+    :cut_off => @tuning.has_cut_off = position == 1
     :strength => @tuning.strength = position
   }
 }
@@ -64,7 +69,7 @@ pub fn Settings.describe(self, knob: Knob) -> Text {
     :widest => "{position}%"
     :stroke => if position == 0 { "instant" } else { "{position} s" }
     :cap => if position == no_cap { "none" } else { "{position}%" }
-    :sag => if position == 1 { "on" } else { "off" }
+    :sag | :cut_off => if position == 1 { "on" } else { "off" }
     :strength => words.times(position)
   }
 }

@@ -232,7 +232,7 @@ pub const cap = Lesson {
 pub const workshop = Lesson {
   id: "workshop",
   title: "Every setting, with a map of the gains that settle",
-  knobs: [:present, :accumulated, :rate, :cap, :delay, :widest, :stroke, :sag, :strength],
+  knobs: [:present, :accumulated, :rate, :cap, :delay, :widest, :stroke, :sag, :cut_off, :strength],
   extra: :map,
   experiments: [
     Experiment {

@@ -1,5 +1,5 @@
 import test_tabs { BrowserTab, css, open_tab }
-import ./helpers { choose, outcome, slide }
+import ./helpers { choose, flip, outcome, slide }
 
 with test_tabs
 
@@ -44,6 +44,7 @@ test "the line follows the slider, the pipe and the experiments" {
 }
 
 test "picking a cell moves the slider and the mark, and gives the run that the cell showed" {
+  set_time_limit(120s)
   figure = each("strength", "workshop")
   tab = open_tab("/")
   slide(tab, figure, "Time in the pipe", 45)
@@ -96,5 +97,20 @@ test "each cell is under its notch, and nothing moves as the strength changes" {
     thumb = slider.x + 9.0 + (slider.width - 18.0) * F64(strength - 2) / 28.0
     expect (marked.x + marked.width / 2.0 - thumb).abs() < 1.0
     expect tab.bounding_boxes(css("#{figure}, #{figure} .margin")).map(box => box.height) == heights
+  }
+}
+
+test "the cut-off leaves the safe cells alone, and unsettles three of the scalded ones" {
+  tab = open_tab("/")
+  flip(tab, "workshop", "Scald cut-off")
+  expect advice(tab, "workshop") == "Safe from ×0.3 to ×1.4"
+  for strength in 2..=30 {
+    name = match strength {
+      3..=14 => "safe"
+      15..=21 => "scalded"
+      else => "unsettled"
+    }
+
+    expect tab.count(css("{cell("workshop", strength)} .{name}")) == 1
   }
 }

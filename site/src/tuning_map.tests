@@ -1,5 +1,5 @@
 import test_tabs { BrowserTab, css, open_tab, wait }
-import ./helpers { choose, outcome, slide }
+import ./helpers { choose, flip, outcome, slide }
 
 with test_tabs
 
@@ -82,9 +82,30 @@ test "every square is run at her strength, and the ring and the gains stay where
 test "the map answers to the boiler's sag" {
   tab = open_tab("/")
   wait(1s)
-  tab.click(css("#workshop [role=switch]"))
+  flip(tab, "workshop", "Boiler sags at 25 s")
   wait(1s)
   expect heading(tab) == "Tunings that settle: 372 of 861, 86 safely"
+}
+
+test "the cut-off changes how many tunings settle, and not how many are safe" {
+  set_time_limit(120s)
+  tab = open_tab("/")
+  slide(tab, "workshop", "Time in the pipe", 60)
+  wait(1s)
+  expect heading(tab) == "Tunings that settle: 39 of 861, 18 safely"
+  flip(tab, "workshop", "Scald cut-off")
+  expect heading(tab) == "Trying every tuning…"
+  wait(1s)
+  expect heading(tab) == "Tunings that settle: 20 of 861, 18 safely"
+  choose(tab, "workshop", "Short pipe")
+  wait(1s)
+  expect not tab.is_checked("Scald cut-off")
+  expect heading(tab) == "Tunings that settle: 672 of 861, 595 safely"
+  flip(tab, "workshop", "Scald cut-off")
+  wait(1s)
+  expect heading(tab) == "Tunings that settle: 689 of 861, 595 safely"
+  tab.tap(css(".map .field"))
+  expect gains(tab) == ["5.0", "0.60"] and tab.is_checked("Scald cut-off")
 }
 
 test "a survey that's interrupted and then put back ends as it began" {
