@@ -1,5 +1,5 @@
 import test_tabs { BrowserTab, css, open_tab, wait }
-import ./helpers { choose, slide }
+import ./helpers { choose, flip, slide }
 
 test "the page has its title" with test_tabs {
   tab = open_tab("/")
@@ -49,6 +49,9 @@ test "on a small phone, no setting's words move the workshop's sliders" with tes
     slide(tab, "workshop", label, position)
     expect tab.bounding_box(css("#workshop .knobs")).height == height
   }
+
+  flip(tab, "workshop", "Scald cut-off")
+  expect tab.bounding_box(css("#workshop .knobs")).height == height
 }
 
 test "on a small phone, the dashed line's key can be read to its end" with test_tabs {
@@ -59,7 +62,7 @@ test "on a small phone, the dashed line's key can be read to its end" with test_
 
 // How tall each figure's display is, at widths on either side of each change in the layout.
 fn display_heights(tab: BrowserTab) -> List<List<F64>> {
-  [320, 360, 480, 490, 866, 1088, 1090].map(width => {
+  [320, 360, 450, 480, 490, 866, 1088, 1090].map(width => {
     tab.resize(width, 700)
     expect not tab.overflows_horizontally(css("html, .title, .heading, .margin"))
     tab.bounding_boxes(css(".display")).map(box => box.height)
@@ -96,6 +99,31 @@ test "at any width, the longest numbers and keys fit, and move nothing" with tes
   slide(tab, "workshop", "Time in the pipe", 80)
   slide(tab, "workshop", "Time to open fully", 30)
   slide(tab, "workshop", "Time", 545)
+  expect display_heights(tab) == heights
+}
+
+test "at any width, the cut-off's key fits beside the others, and it moves no slider"
+    with test_tabs {
+  set_time_limit(120s)
+  tab = open_tab("/")
+  heights = display_heights(tab)
+  flip(tab, "workshop", "Scald cut-off")
+  for (label, position) in [
+    ("Present gain", 1000),
+    ("Accumulated gain", 120),
+    ("Rate gain", 1200),
+    ("Accumulation cap", 100),
+    ("Time in the pipe", 80),
+    ("Valve opens at most", 99),
+    ("Time to open fully", 30),
+    ("Strength", 30),
+    ("Time", 330),
+  ] {
+    slide(tab, "workshop", label, position)
+  }
+
+  expect tab.count(css("#workshop .valve .key")) == 4
+  expect tab.has_text(css("#workshop .working"), "cut off")
   expect display_heights(tab) == heights
 }
 

@@ -18,12 +18,16 @@ line.limit { stroke: var(--term-text); stroke-width: 1.5; stroke-dasharray: 7 4;
 line.scald-limit { stroke: var(--scald); stroke-width: 1.25; }
 rect.in-pipe { fill: var(--foreground); opacity: 0.08; }
 
+/* Its outline tells it from what's still in the pipe by more than color. */
+rect.cut-off { fill: var(--cold); fill-opacity: 0.2; stroke: var(--cold); vector-effect: non-scaling-stroke; }
+
 .valve .plot { height: var(--valve-height, var(--plot-height, 11.5rem)); }
 
 .key::before { content: ""; display: inline-block; width: 1.1rem; margin-inline-end: 0.3rem; vertical-align: middle; }
 .key.compared::before { border-top: 2px dashed; }
 .key.limit::before { border-top: 2px dashed var(--term-text); }
 .key.in-pipe::before { height: 0.7rem; background: var(--foreground); opacity: 0.12; }
+.key.cut-off::before { box-sizing: border-box; height: 0.7rem; border: 1px solid var(--cold); background: color-mix(in srgb, var(--cold) 20%, transparent); }
 
 .tick { position: absolute; right: calc(100% + 0.4rem); translate: 0 -50%; }
 .on-target { color: var(--target); font-weight: 700; }
@@ -70,4 +74,10 @@ span.sag { position: absolute; inset-block: 0; padding: 0.15rem 0.3rem; border-i
 
 @media (max-width: 22rem) {
   .title { gap: 0.4rem; margin-inline-start: calc(-1 * var(--gutter)); }
+}
+
+/* With a cut-off, the valve's chart can have four keys at once. */
+@media (max-width: 28rem) {
+  .title.crowded { gap: 0.35rem; margin-inline-end: -0.75rem; }
+  .crowded .key::before { width: 0.7rem; margin-inline-end: 0.2rem; }
 }

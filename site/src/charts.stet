@@ -1,5 +1,6 @@
 // The charts of a run. Their lines are in an SVG that stretches to fit, and their labels are HTML,
 // so that text keeps its size on any screen.
+import ./cut_off { Stretch }
 import ./plot { Scale, across, hundredths, hundredths_open }
 import ./rig { sag_step }
 import ./run { Run }
@@ -66,17 +67,25 @@ pub view TemperatureChart(run: Run, now: Int, ceiling: Int, ghost: Ghost? = none
 }
 
 // The valve's opening, with `children` drawn behind it. The shaded stretch before the cursor is the
-// part whose water is still in the pipe.
-pub view ValveChart(run: Run, now: Int, scale: Scale, cap: Opening? = none, children: view()) {
+// part whose water is still in the pipe. `cut_offs` is none if there's no cut-off to give a key to.
+pub view ValveChart(
+  run: Run,
+  now: Int,
+  scale: Scale,
+  cap: Opening? = none,
+  cut_offs: List<Stretch>? = none,
+  children: view(),
+) {
   live sent = max(now - run.rig.delay, 0)
   live ticks = plot.percent_ticks(scale)
   live widest = run.rig.valve.widest
 
   <div class="chart valve">
-    <p class="title">
+    <p class="title" class.crowded={cut_offs is not none}>
       <strong>"Valve"<span class="wide-only">" opening"</span></strong>
       if cap is not none { <span class="key limit cap">"cap"</span> }
       if @widest < fully_open { <span class="key limit widest">"limit"</span> }
+      if cut_offs is not none { <span class="key cut-off">"cut off"</span> }
       <span class="key in-pipe">"still in the pipe"</span>
     </p>
     <div class="plot">
@@ -94,6 +103,7 @@ pub view ValveChart(run: Run, now: Int, scale: Scale, cap: Opening? = none, chil
           width={max(now, 0) - @sent}
           height={scale.high - scale.low}
         />
+        if cut_offs is some(stretches) { <CutOffs stretches={stretches} scale={scale}/> }
         children()
         if @widest < fully_open {
           <Rule class="limit widest" value={hundredths_open(@widest)}/>
@@ -107,6 +117,21 @@ pub view ValveChart(run: Run, now: Int, scale: Scale, cap: Opening? = none, chil
       <Cursor now={now} down={scale.down(hundredths_open(run.opening(now)))}/>
     </div>
   </div>
+}
+
+// Each step is shaded for half a step on either side, so that a lone one has a width too.
+view CutOffs(stretches: List<Stretch>, scale: Scale) {
+  <g class="cut-offs">
+    for stretch in stretches {
+      <rect
+        class="cut-off"
+        x={F64(stretch.first) - 0.5}
+        y={-scale.high}
+        width={stretch.last - stretch.first + 1}
+        height={scale.high - scale.low}
+      />
+    }
+  </g>
 }
 
 view Rule(value: Int, ...line) {

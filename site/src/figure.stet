@@ -3,6 +3,7 @@ import ./attempts
 import ./bands { Side, Term }
 import ./charts { Ghost, TemperatureChart, TimeAxis, ValveChart }
 import ./controller { Terms, steer }
+import ./cut_off
 import ./formula { Formula }
 import ./knobs { Knob, Settings }
 import ./lessons { Lesson }
@@ -21,6 +22,12 @@ pub view Figure(lesson: Lesson) {
   var now: Step = 5 * steps_per_second
   live steered = steer(@settings.rig, @settings.tuning)
   live valve_scale = bands.scale(@steered.terms)
+  live cut_offs = if @settings.tuning.has_cut_off {
+    some(cut_off.stretches(@settings.tuning, @steered.run))
+  } else {
+    none
+  }
+
   live ghost = if lesson.extra == :map {
     hand_run(@settings)
   } else {
@@ -56,12 +63,18 @@ pub view Figure(lesson: Lesson) {
       }
       <Replay now={edit @now}>
         <TemperatureChart run={@steered.run} now={@now} ceiling={lesson.ceiling} ghost={@ghost}/>
-        <ValveChart run={@steered.run} now={@now} scale={@valve_scale} cap={@settings.tuning.cap}>
+        <ValveChart
+          run={@steered.run}
+          now={@now}
+          scale={@valve_scale}
+          cap={@settings.tuning.cap}
+          cut_offs={@cut_offs}
+        >
           for term in lesson.terms { <Band term={term} history={@steered.terms}/> }
         </ValveChart>
         <TimeAxis/>
       </Replay>
-      <Working steered={@steered} shown={lesson.terms} now={@now}/>
+      <Working steered={@steered} tuning={@settings.tuning} shown={lesson.terms} now={@now}/>
     </div>
   </figure>
 }

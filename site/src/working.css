@@ -10,6 +10,7 @@
 
 .moment { min-width: 7em; color: var(--muted-foreground); }
 .held { color: var(--hot); }
+.cut-off { color: var(--cold); }
 
 .term {
   padding: 0.1rem 0.45rem;

@@ -1,10 +1,10 @@
 // The controller's sum at one step, which is also the key to the bands' colors.
 import ./bands { Term }
-import ./controller { Steered }
+import ./controller { Steered, Tuning }
 import ./units { Step }
 import ./words
 
-pub view Working(steered: Steered, shown: List<Term>, now: Step) {
+pub view Working(steered: Steered, tuning: Tuning, shown: List<Term>, now: Step) {
   live terms = steered.terms[now]
   live opening = steered.run.opening(now)
 
@@ -18,7 +18,9 @@ pub view Working(steered: Steered, shown: List<Term>, now: Step) {
     if shown.size > 1 {
       <span class="sum">"≈ "<b>{words.percentage(@terms.sum())}</b></span>
     }
-    if words.percentage(@opening) != words.percentage(@terms.sum()) {
+    if tuning.cuts_off(steered.run.reading(now)) {
+      <span class="cut-off">"cut off: the valve is at "<b>{words.percentage(@opening)}</b></span>
+    } else if words.percentage(@opening) != words.percentage(@terms.sum()) {
       <span class="held">"but the valve is held to "<b>{words.percentage(@opening)}</b></span>
     }
   </p>
