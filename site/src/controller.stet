@@ -4,7 +4,7 @@ import ./rig { Rig }
 import ./run { Run }
 import ./units { Opening, Temperature, cold_supply, degree, fully_open, hot_supply, last_step }
 import ./units { percent, steps_per_second }
-import ./verdict { scald_limit, target }
+import ./verdict { first_scald, is_safe, scald_limit, scalds, scalds_at, target }
 
 // A gain is counted in hundredths, so 250 is a gain of 2.5.
 pub const unit_gain = 100
@@ -97,6 +97,7 @@ pub data Steered { run: Run, terms: List<Terms> }
 pub fn steer(rig: Rig, tuning: Tuning) -> Steered {
   claim result.run.rig == rig and result.run.size() == result.terms.size == last_step + 1
   claim follows_orders(tuning, result.run, result.terms)
+  claim answers_readings(tuning, result.run, result.terms)
   claim keeps_cap(tuning, result.terms)
   claim never panics
   claim terminates
@@ -108,6 +109,7 @@ pub fn steer(rig: Rig, tuning: Tuning) -> Steered {
 
     // What's claimed of the whole run holds of the steps so far.
     invariant follows_orders(tuning, run, history) and keeps_cap(tuning, history)
+    invariant answers_readings(tuning, run, history) and stored == total_of(tuning, run.readings)
 
     // The total grows too slowly to overflow, or to leave a Demand's range.
     invariant stored.abs() <= run.size() * most_stored_per_step
@@ -133,8 +135,72 @@ spec fn follows_orders(tuning: Tuning, run: Run, history: [Terms]) -> Bool {
   }
 }
 
+// At every step, cut off or not, the terms come from the readings so far and from nothing else.
+spec fn answers_readings(tuning: Tuning, run: Run, history: [Terms]) -> Bool {
+  every step, terms in history {
+    error = 38 * degree - run.reading(step)
+    fall = run.reading(step - 1) - run.reading(step)
+    terms.present == tuning.present * tuning.strength * error * percent / (1000 * degree)
+      and terms.accumulated == total_of(tuning, run.readings[..step + 1]) / stored_per_opening
+      and terms.rate == tuning.rate * tuning.strength * fall * 10 * percent / (1000 * degree)
+  }
+}
+
+// What the accumulated term has stored after these readings.
+spec fn total_of(tuning: Tuning, readings: [Temperature]) -> Int {
+  latest = readings.last() else return 0
+  total = total_of(tuning, readings[..readings.size - 1])
+    + tuning.accumulated * tuning.strength * (38 * degree - latest)
+  cap = tuning.cap else return total
+  max(-cap * stored_per_opening, min(total, cap * stored_per_opening))
+}
+
 spec fn keeps_cap(tuning: Tuning, history: [Terms]) -> Bool {
   if tuning.cap is some(cap) {
     every terms in history { -cap <= terms.accumulated <= cap }
   }
+}
+
+// The run that she'd see with the cut-off's switch on or off, and nothing else changed.
+spec fn switched(rig: Rig, tuning: Tuning, has_cut_off: Bool) -> Run {
+  steer(rig, Tuning { ..tuning, has_cut_off }).run
+}
+
+// The switch changes no reading up to and including the first above 43°C.
+pub proof fn same_until_scalded(rig: Rig, tuning: Tuning, step: Int) {
+  spec off = switched(rig, tuning, false)
+  spec on = switched(rig, tuning, true)
+
+  require 0 <= step <= last_step
+  require every earlier in 0..step { off.readings[earlier] <= 43 * degree }
+
+  claim every earlier in 0..=step { on.readings[earlier] == off.readings[earlier] }
+  claim every earlier in 0..step { on.openings[earlier] == off.openings[earlier] }
+  claim total_of(Tuning { ..tuning, has_cut_off: true }, on.readings[..step + 1])
+    == total_of(Tuning { ..tuning, has_cut_off: false }, off.readings[..step + 1])
+
+  if step > 0 { same_until_scalded(rig, tuning, step - 1) }
+}
+
+// The harm that the switch mustn't do. It can't hide a scald, or put it off, or make a run pass for
+// safe. Nor can it spoil a run that was safe without it.
+pub proof fn never_hides_a_scald(rig: Rig, tuning: Tuning) {
+  spec off = switched(rig, tuning, false)
+  spec on = switched(rig, tuning, true)
+  claim scalds(on) == scalds(off)
+  claim every step in 0..=last_step { scalds_at(on, step) == scalds_at(off, step) }
+  claim is_safe(on) == is_safe(off)
+
+  same_until_scalded(rig, tuning, first_scald(off) else last_step)
+}
+
+// While the cut-off acts, the valve never opens any further. It's shut at once if it can be, and
+// otherwise it closes at its stated speed, to within one part in a thousand.
+pub proof fn shuts_as_fast_as_it_can(rig: Rig, tuning: Tuning, step: Int) {
+  spec run = switched(rig, tuning, true)
+
+  require 0 <= step <= last_step and run.readings[step] > 43 * degree
+
+  spec closed_by = run.opening(step - 1) - run.opening(step)
+  claim run.opening(step) == 0 or closed_by * rig.valve.stroke * 1000 >= fully_open * 999
 }

@@ -20,6 +20,11 @@ pub fn stretches(tuning: Tuning, run: Run) -> List<Stretch> {
 
   var found = List<Stretch>()
   for step, reading in run.readings {
+    invariant every stretch in found { stretch.first <= stretch.last < step }
+    invariant every earlier in 0..step {
+      covers(found, earlier) == tuning.cuts_off(run.readings[earlier])
+    }
+
     if not tuning.cuts_off(reading) { continue }
     if found.last()?.last == step - 1 {
       found[found.size - 1].last = step
