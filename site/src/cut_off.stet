@@ -21,6 +21,8 @@ pub fn stretches(tuning: Tuning, run: Run) -> List<Stretch> {
   var found = List<Stretch>()
   for step, reading in run.readings {
     invariant every stretch in found { stretch.first <= stretch.last < step }
+
+    // What's claimed of the whole run holds of the steps so far.
     invariant every earlier in 0..step {
       covers(found, earlier) == tuning.cuts_off(run.readings[earlier])
     }
