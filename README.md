@@ -3,7 +3,8 @@
 An interactive essay on why turning a controller up can make things worse. You first hold a shower
 at 38°C by hand, through a pipe that takes three seconds. Then you build a PID controller one
 colored band at a time, lengthen the pipe, turn the controller up until it scalds, limit the valve,
-and cure the windup with a cap. It ends with every knob at once, and a map of which gains are safe.
+and cure the windup with a cap. It ends with every knob at once, a map of which gains are safe, and
+a scald cut-off that comes too late.
 
 Drag the first valve to start its minute. Every other figure shows a whole run at once: move a
 slider or pick an experiment, and point at the charts or press play to see any moment. Nothing is
@@ -71,9 +72,17 @@ The last two are also proved of what's worked out for each place that says them.
 
 These are proved too.
 
-- A controller's run lasts the whole minute, and can't panic or hang. Only the sum of its three terms
-  moves the valve, and the accumulated term never passes its cap, at any strength. Within a step,
-  the strength multiplies each gain before anything is rounded. (`controller.stet`)
+- A controller's run lasts the whole minute, and can't panic or hang. Except while the cut-off acts,
+  only the sum of its three terms moves the valve. The accumulated term never passes its cap, at any
+  strength, and the strength multiplies each gain before anything is rounded. (`controller.stet`)
+- With the cut-off on, at every step that reads above 43°C the valve is shut, or is closing at its
+  full speed. The terms are worked out from the readings in the same way whether it acts or not.
+  (`controller.stet`)
+- **The cut-off never hides a scald.** Its switch changes no reading up to and including the first
+  above 43°C, so it doesn't change whether a run scalds, when it first does, or whether it's safe.
+  (`controller.stet`)
+- The stretches that are worked out for the valve's chart cover just the steps at which the cut-off
+  acts. (`cut_off.stet`)
 - Each band's edges are as far apart as its term is large. The bands stack from zero with no gap or
   overlap, and add up to what the valve is asked for. The scale that's worked out for their
   chart has room for all of them. (`bands.stet`)
@@ -89,6 +98,8 @@ The proofs stop at the views, since no claim can say what a view draws.
   tests read back the headline, mark, list, bars, map and margin, with runs by hand that miss
   settling by a single step at either end. They also read back the lines, bands, axes, scald limit,
   formula and pipe. Their figures were worked out by hand or by a separate model.
+- That the cut-off's stretches are shaded in the right places, that the line of terms says "cut off"
+  at those steps alone, and that only the workshop has the switch, which the experiments turn off.
 - That picking one of the margin's cells sets that strength and nothing else, and the words in which
   its advice is put.
 - That a slider's position and label mean the delay, limit or gain that the run has, and that the
@@ -115,6 +126,8 @@ map isn't advanced, are checked on every call. Nothing checks the style sheets' 
   passes for safe.
 - In the bars and the margin, safe is solid green, scalded is striped yellow, and not settled is
   hollow red. On the map a scalded square is yellow with a slash, and is still shaded by its time.
+- The steps that are cut off are blue with an outline, and their key shows whenever the switch is on.
+  At those steps the line of terms also says where the valve is, since a slow one may still be open.
 - Away from ×1.0, the formula gives each gain with just the decimals that make it exact.
 - The rate term looks at the sensor and not at the target, so it gives no kick at the first step.
 - The valve's chart shows −65% to 150%, and more when the bands need it.
@@ -131,7 +144,7 @@ All of it is in site/src, with each file's tests and styles beside it.
 | | |
 |-|-|
 | The rules | `units`, `valve`, `rig`, `run`, `controller`, `verdict` |
-| What's worked out for show | `bands`, `plot`, `pipework`, `survey`, `bars`, `margin`, `summary`, `logbook`, `words` |
+| What's worked out for show | `bands`, `plot`, `cut_off`, `pipework`, `survey`, `bars`, `margin`, `summary`, `logbook`, `words` |
 | The essay | `app`, `essay`, `lessons`, `knobs` |
 | The figures | `hand`, `attempts`, `figure`, `picture`, `charts`, `replay`, `working`, `formula`, `outcome`, `sweep`, `tuning_map`, `margin_strip`, `safety_key` |
 
