@@ -46,20 +46,22 @@ It's written in Stet, whose pages are experimental. It has only been tried in Ch
 
 These are proved, for every run, whether a hand or a controller works the valve, at any strength.
 
-- **A valve change reaches the sensor after exactly the stated number of steps.** Take two runs on
-  one rig whose openings first differ at some step, by however little. Their readings are the same
-  until exactly that many steps later, when the wider one reads warmer. (`run.stet`)
+- **A valve change reaches the sensor after exactly the stated number of steps.** Take two runs with
+  the same plumbing, in which the valve's opening first differs at some step, by however little.
+  Their readings are the same until exactly that many steps later, when the one that opened wider
+  reads warmer. (`run.stet`)
 - **The valve never moves beyond its limits.** It's never less than shut or past its widest, and
-  over no stretch of time does it move faster than its stroke allows. Within those limits it gets as
-  near as it can to what it's asked, and a slow valve moves at its stated speed to within one part
-  in a thousand. (`run.stet`, `valve.stet`)
+  it never opens or closes faster than its stated speed. Within those limits it gets as near as it
+  can to what it's asked, and a slow valve moves at that speed to within one part in a thousand.
+  (`run.stet`, `valve.stet`)
 - **A run is called settled only if it stays in the band for the rest of the displayed time.** It
   has to have had its whole minute, and to read from 37°C to 39°C at every step of the last ten
   seconds. Every such run is called settled, at the first step from which it stays there.
   (`verdict.stet`)
-- **A run is called safe just when it settles and never reads above 43°C.** (`verdict.stet`)
+- **A run is called safe just when it settles and never reads above 43°C.** That's the sensor's
+  reading. The sensor is slow, so the water itself can be far hotter in a safe run. (`verdict.stet`)
 
-The last two are also proved of what's worked out for each place that says them.
+Six parts of the page show "settled" or "safe". The answer that each is given to draw is proved.
 
 | | |
 |-|-|
@@ -67,7 +69,7 @@ The last two are also proved of what's worked out for each place that says them.
 | The chart's mark | There is one just when the run settles, and it's at that step. (`plot.stet`) |
 | The list of runs | It has the last four, newest first, each with its own number, pipe and headline. (`logbook.stet`) |
 | The bars | There's one for each notch of the pipe's slider. It's safe, settled but scalded, or not settled, just as the run is with that pipe and the figure's other settings. Its peak is that run's overshoot. (`bars.stet`) |
-| The map | A cell is shaded just when the run with its two gains, and every other setting as the reader has it, settles. Its shade is the quickest whose time it meets, and it's marked as safe just when that run is. Cells left from other settings never pass as current, and the two counts are given only once there are none. (`survey.stet`) |
+| The map | A cell is shaded just when the run with its two gains, and every other setting as the reader has it, settles. Its shade is the first of 10, 20, 35 and 50 s by which that run has settled, and it's marked as safe just when the run is. Cells left from earlier settings never pass as current, and the counts of settled and safe cells are given only once all are current. (`survey.stet`) |
 | The margin | There's a cell for each strength from ×0.2 to ×3.0, which is true of the run with that strength and her other settings. The advice is the whole safe stretch around hers, or else the nearest safe strength, the lower on a tie, or else that there's none. Every strength that it shows as safe, or advises, gives a safe run. (`margin.stet`) |
 
 These are proved too.
@@ -80,19 +82,20 @@ These are proved too.
   (`controller.stet`)
 - **The cut-off never hides a scald.** Its switch changes no reading up to and including the first
   above 43°C, so it doesn't change whether a run scalds, when it first does, or whether it's safe.
+  After that first scald, it can make a run hotter or cooler, and change whether it settles.
   (`controller.stet`)
-- The stretches that are worked out for the valve's chart cover just the steps at which the cut-off
-  acts. (`cut_off.stet`)
-- Each band's edges are as far apart as its term is large. The bands stack from zero with no gap or
-  overlap, and add up to what the valve is asked for. The scale that's worked out for their
-  chart has room for all of them. (`bands.stet`)
+- The steps that the valve's chart is given to shade as "cut off" are just those at which the
+  cut-off acts. (`cut_off.stet`)
+- Each term's band is as thick as the term is large. The bands stack from zero with no gap or
+  overlap, fit their chart's scale, and add up to the sum of the terms. That's what the valve is
+  asked for, except while the cut-off acts. (`bands.stet`)
 - The overshoot is the hottest reading's distance above 38°C. A reading that's rounded to tenths
   is inside the band, or above 43.0°C, just when the exact one is. (`verdict.stet`)
 - Setting a knob puts its slider at that position, and moves no other. (`knobs.stet`)
 
 ## What's only tested
 
-The proofs stop at the views, since no claim can say what a view draws.
+The proofs cover the numbers and the verdicts. They don't cover drawing them on the page.
 
 - That each view gives the proved functions the right run or settings, and draws their answers. Page
   tests read back the headline, mark, list, bars, map and margin, with runs by hand that miss
