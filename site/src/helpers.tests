@@ -1,4 +1,13 @@
-import test_tabs { BrowserTab, css }
+import test_tabs { BrowserTab, css, open_blank_tab }
+
+// With a touch screen, the buttons are larger than they are for a mouse.
+pub fn open_on_phone(width: Int = 390) -> BrowserTab {
+  tab = open_blank_tab()
+  tab.add_touch_screen()
+  tab.resize(width, 800)
+  tab.visit("/")
+  tab
+}
 
 // The headline and the detail of a figure's verdict.
 pub fn outcome(tab: BrowserTab, figure: Str) -> List<Text> {
@@ -24,8 +33,10 @@ pub fn choose(tab: BrowserTab, figure: Str, label: Str) {
   tab.click(css("#{figure} button", text: label))
 }
 
+pub fn slider(figure: Str, label: Str) -> Text { css("#{figure} input[aria-label='{label}']") }
+
 pub fn slide(tab: BrowserTab, figure: Str, label: Str, position: Int) {
-  tab.type(css("#{figure} input[aria-label='{label}']"), "{position}")
+  tab.type(slider(figure, label), "{position}")
 }
 
 pub fn flip(tab: BrowserTab, figure: Str, label: Str) {
