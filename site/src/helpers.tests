@@ -1,4 +1,7 @@
 import test_tabs { BrowserTab, css, open_blank_tab }
+import ./lessons { accumulated, cap, limits, pipe, present, rate, strength, workshop }
+
+pub const all_lessons = [present, accumulated, rate, pipe, strength, limits, cap, workshop]
 
 // With a touch screen, the buttons are larger than they are for a mouse.
 pub fn open_on_phone(width: Int = 390) -> BrowserTab {

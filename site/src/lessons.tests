@@ -1,5 +1,5 @@
 import test_tabs { css, open_tab }
-import ./helpers { choose, drawn, flip, outcome, range_shown, slide }
+import ./helpers { all_lessons, choose, drawn, flip, outcome, range_shown, slide }
 
 with test_tabs
 
@@ -252,8 +252,6 @@ test "the cut-off comes too late to stop a scald, and can make the rest worse" {
     flip(tab, "workshop", "Scald cut-off")
   }
 }
-
-const all_lessons = [present, accumulated, rate, pipe, strength, limits, cap, workshop]
 
 // A slider would snap to its nearest notch, and so state a delay or a limit that the run doesn't
 // have.
