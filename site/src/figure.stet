@@ -11,6 +11,7 @@ import ./margin_strip { MarginStrip }
 import ./outcome { Outcome }
 import ./picture { RigPicture }
 import ./replay { Replay }
+import ./slider { Slider }
 import ./summary { summarize }
 import ./sweep { Sweep }
 import ./tuning_map { TuningMap }
@@ -42,7 +43,7 @@ pub view Figure(lesson: Lesson) {
           if knob.is_switch() {
             <Switch knob={knob} settings={edit @settings}/>
           } else {
-            <Slider knob={knob} settings={edit @settings}/>
+            <KnobSlider knob={knob} settings={edit @settings}/>
           }
           if knob == :strength {
             <MarginStrip settings={@settings} on.choose={@settings.set(knob, value)}/>
@@ -91,19 +92,18 @@ fn baseline_run(lesson: Lesson, settings: Settings) -> Ghost? {
   Ghost { label: baseline.label, readings: steer(other.rig, other.tuning).run.readings }
 }
 
-view Slider(knob: Knob, edit settings: Settings) {
+view KnobSlider(knob: Knob, edit settings: Settings) {
   <label class="knob {knob.name}">
     <span>{knob.label}</span>
     <span class="setting">{@settings.describe(knob)}</span>
-    <input
-      type="range"
+    <Slider
       aria-label={knob.label}
       aria-valuetext={@settings.describe(knob)}
       min={knob.low}
       max={knob.high}
       step={knob.step}
-      value={@settings.get(knob)}
-      on.input={@settings.set(knob, value)}
+      position={@settings.get(knob)}
+      on.slide={@settings.set(knob, value)}
     />
   </label>
 }

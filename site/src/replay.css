@@ -7,4 +7,4 @@
 .transport button { justify-self: start; }
 
 /* The slider overhangs by half a thumb, so that the thumb stays under the charts' cursor. */
-.transport input { color: var(--muted-foreground); width: calc(100% + 1.125rem); max-width: none; margin-inline: -0.5625rem; }
+.transport :global(input) { color: var(--muted-foreground); width: calc(100% + 1.125rem); max-width: none; margin-inline: -0.5625rem; }

@@ -1,5 +1,7 @@
 // Ways to move through a run that's already been worked out.
 import icons { Icon }
+import ./finger
+import ./slider { Slider }
 import ./units { Step, last_step, steps_per_second }
 import ./words
 
@@ -8,16 +10,11 @@ pub const speed = 3
 const steps_per_ms = F64(speed * steps_per_second) / 1000.0
 const longest_frame_ms = 250.0
 
-// A finger has to go this many pixels sideways before it counts as a drag.
-const shortest_drag = 8.0
-
 // `children` are the charts. Pointing at them moves `now`, and so do the button and the slider
 // below them.
 pub view Replay(edit now: Step, children: view()) {
   var is_playing = false
-
-  // Where a finger landed, for as long as it might only be scrolling the page.
-  var landing: (F64, F64)? = none
+  var touch = finger.away
 
   task play {
     run while @is_playing
@@ -38,15 +35,6 @@ pub view Replay(edit now: Step, children: view()) {
     @now = step
   }
 
-  fn follow_finger(event: PointerEvent) {
-    if @landing is some((x, y)) {
-      if (event.x - x).abs() < max((event.y - y).abs(), shortest_drag) { return }
-      @landing = none
-    }
-
-    go_to(step_under(event))
-  }
-
   fn toggle() {
     if not @is_playing { @now = 0 }
     @is_playing = not @is_playing
@@ -57,12 +45,15 @@ pub view Replay(edit now: Step, children: view()) {
     <div
       class="scrubber"
       on.pointerdown={
-        if event.touch { @landing = (event.x, event.y) } else { go_to(step_under(event)) }
+        if event.touch { @touch = finger.landed(event) } else { go_to(step_under(event)) }
       }
       on.pointermove={
-        if event.touch { follow_finger(event) } else if not @is_playing { go_to(step_under(event)) }
+        is_picking = if event.touch { @touch.move(event) } else { not @is_playing }
+        if is_picking { go_to(step_under(event)) }
       }
-      on.pointerup={if event.touch { go_to(step_under(event)) }}
+      on.pointerup={if @touch.lift(event) { go_to(step_under(event)) }}
+      on.pointercancel={@touch = finger.away}
+      on.touchstart={@touch.start_touch(event.handle)}
     ></div>
   </div>
   <div class="transport">
@@ -74,14 +65,13 @@ pub view Replay(edit now: Step, children: view()) {
     >
       <Icon name={if @is_playing { icons.square } else { icons.play }}/>
     </button>
-    <input
-      type="range"
+    <Slider
       aria-label="Time"
       aria-valuetext={words.seconds(@now)}
       min="0"
       max={last_step}
-      value={@now}
-      on.input={go_to(value)}
+      position={@now}
+      on.slide={go_to(value)}
     />
   </div>
 }

@@ -10,60 +10,67 @@ fn sliders(lesson: Lesson) -> List<Text> {
   labels.map(label => slider(lesson.id, label))
 }
 
-// Everything else in a figure that answers to a finger. The last of each kind stands for them all.
-fn other_controls(tab: BrowserTab, lesson: Lesson) -> List<Text> {
-  [
-    ".scrubber",
-    ".transport button",
-    ".choices button:last-child",
-    ".cells button:last-child",
-    ".bars button:last-child",
-    ":nth-last-child(1 of .switch)",
-    ".field",
-  ]
-    .map(part => css("#{lesson.id} {part}"))
-    .filter(target => tab.count(target) > 0)
-}
-
 // Its words, and where the browser has its sliders' thumbs.
 fn shown(tab: BrowserTab, lesson: Lesson) -> List<Text> {
   tab.texts(css("#{lesson.id}")) + sliders(lesson).map(target => tab.value(target))
 }
 
-// Each is a path from where the finger lands. They go up and down by turns, to stay on the screen.
+// Each is a path from where the finger lands, in pixels across and along the page.
 const scrolls: List<List<(F64, F64)>> = [
-  [(0.0, -120.0)],
+  [(0.0, 120.0)],
   // At a slant.
-  [(-70.0, 120.0)],
+  [(70.0, 120.0)],
   // With a slip to the side as it lands.
-  [(-11.0, -1.0), (-11.0, -120.0)],
+  [(11.0, 1.0), (11.0, 120.0)],
   // And with a turn to the side, once the page is moving.
-  [(0.0, 120.0), (-60.0, 0.0)],
+  [(0.0, 120.0), (60.0, 0.0)],
 ]
 
-test "a finger that scrolls changes nothing at any point, whichever control it starts on" {
+fn expect_scrolls_to_change_nothing(tab: BrowserTab, lesson: Lesson, control: Str) {
+  before = shown(tab, lesson)
+  size = tab.bounding_box(control)
+  (x, y) = (0.7 * size.width, size.height / 2.0)
+  for path in scrolls {
+    tab.finger_down(control, x, y)
+
+    // The finger heads for the middle of the screen, so as to stay on it.
+    start = tab.bounding_box(control)
+    right = if start.x + x < 195.0 { 1.0 } else { -1.0 }
+    down = if start.y + y < 400.0 { 1.0 } else { -1.0 }
+    for (across, along) in path {
+      tab.finger_move(control, x + right * across, y + down * along)
+      expect shown(tab, lesson) == before
+    }
+
+    tab.finger_up()
+    expect (tab.bounding_box(control).y - start.y).abs() > 60.0
+    expect shown(tab, lesson) == before
+  }
+}
+
+test "a finger that scrolls from any slider changes nothing at any point" {
   set_time_limit(120s)
   lesson = each(all_lessons)
   tab = open_on_phone()
   wait(500ms)
   expect tab.count(css("#{lesson.id} [type=range]")) == sliders(lesson).size
-  before = shown(tab, lesson)
-  for control in other_controls(tab, lesson) + sliders(lesson) {
-    box = tab.bounding_box(control)
-    (x, y) = (0.85 * box.width, box.height / 2.0)
-    for path in scrolls {
-      tab.finger_down(control, x, y)
-      top = tab.bounding_box(control).y
-      for (right, down) in path {
-        tab.finger_move(control, x + right, y + down)
-        expect shown(tab, lesson) == before
-      }
+  for target in sliders(lesson) { expect_scrolls_to_change_nothing(tab, lesson, target) }
+}
 
-      tab.finger_up()
-      expect (tab.bounding_box(control).y - top).abs() > 60.0
-      expect shown(tab, lesson) == before
-    }
-  }
+test "nor does one that scrolls from any other kind of control" {
+  set_time_limit(120s)
+  (lesson, part) = each(
+    (lessons.present, ".scrubber"),
+    (lessons.present, ".transport button"),
+    (lessons.present, ".choices button:last-child"),
+    (lessons.pipe, ".bars button:last-child"),
+    (lessons.strength, ".cells button:last-child"),
+    (lessons.cap, ".switch"),
+    (lessons.workshop, ".field"),
+  )
+  tab = open_on_phone()
+  wait(500ms)
+  expect_scrolls_to_change_nothing(tab, lesson, css("#{lesson.id} {part}"))
 }
 
 test "two fingers that swipe together change nothing" {
