@@ -1,6 +1,6 @@
 import test_tabs { css, open_tab }
 import ./controller { Tuning, steer }
-import ./helpers { outcome, slide }
+import ./helpers { all_lessons, outcome, slide }
 import ./knobs { Settings }
 import ./units { Temperature, degree, last_step }
 import ./rig
@@ -43,4 +43,33 @@ test "a run gets its tick while its valve still swings, and the small print says
   expect outcome(tab, "workshop")[0] == "Settled at 47.1 s"
   expect tab.is_visible(css("#workshop .outcome.good"))
   expect tab.has_text(css(".small-print"), "the valve can still be swinging in a settled run")
+}
+
+fn has_word(text: Str, stems: [Str]) -> Bool {
+  stems.any(stem => text.lower_ascii().contains(stem))
+}
+
+fn speaks_of_harm(text: Str) -> Bool {
+  has_word(text, ["hurt", "harmless", "unharmed", "burn", "someone", "anyone", "no one"])
+}
+
+test "where a run's water passes 43°C, its note leaves harm out, and credits safety to the sensor" {
+  for lesson in all_lessons {
+    for experiment in lesson.experiments {
+      if spray(experiment.settings).all(water => water <= 43 * degree) { continue }
+      note = experiment.note
+      expect not speaks_of_harm(note)
+      if has_word(note, ["safe"]) { expect has_word(note, ["sensor"]) }
+
+      // It's the reading that's judged against the band.
+      expect not (has_word(note, ["the water"]) and has_word(note, ["the band"]))
+    }
+  }
+}
+
+test "wherever the essay speaks of harm beside safety, it says that the water can be hotter" {
+  passages = open_tab("/").texts(css("header p, p.prose, .prose p, .prose li"))
+  promises = passages.filter(it => speaks_of_harm(it) and has_word(it, ["safe"]))
+  expect not promises.is_empty()
+  expect promises.filter(it => not (it.contains("sensor") and it.contains("hotter"))) == []
 }
