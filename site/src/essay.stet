@@ -30,12 +30,14 @@ pub view Delay() {
       "band and stays there for the rest of the minute, with at least ten seconds to go."
     </p>
     <p>
-      "Settling isn't enough, since someone is standing under this shower. A run "
+      "Settling isn't enough, since a run can get far too hot on the way. A run "
       <strong class="scald">"scalds"</strong>" if the sensor ever reads above 43°C, the line on "
       "each temperature chart, and cooling down afterward doesn't undo that. A run is "
-      <strong class="target">"safe"</strong>" if it settles and never scalds. Now let's build a "
-      "machine that can do both, one idea at a time."
+      <strong class="target">"safe"</strong>" if it settles and never scalds. Settled, scalds and "
+      "safe all go by the slow sensor. The water itself can be much hotter, even in a safe run, "
+      "and hot enough to hurt someone."
     </p>
+    <p>"Now let's build a machine that settles and never scalds, one idea at a time."</p>
   </Chapter>
 }
 
@@ -116,7 +118,7 @@ pub view Pipe() {
     <p>
       "Stretch the pipe, and watch the "
       <em>"overshoot"</em>
-      ": how far the hottest moment goes past 38°C."
+      ": how far the sensor's hottest reading goes past 38°C."
     </p>
   </Chapter>
   <Figure lesson={lessons.pipe}/>
@@ -213,8 +215,8 @@ pub view Ending() {
       </li>
       <li>
         <strong>"Leave a margin."</strong>
-        " A loop can scald someone and still settle. Find out how "
-        "far is safe, and stop well short of it."
+        " A loop can scald and still settle. Find out how far is safe by the sensor, and stop well "
+        "short of it. Even then, the water can be much hotter than the sensor reads."
       </li>
       <li>
         <strong>"Shorten the delay if you can."</strong>" Moving the sensor nearer the valve buys "
@@ -228,7 +230,9 @@ pub view Ending() {
     <p class="small-print">
       "This is a model for teaching, and its gains are no guide to a real plant. The valve mixes "
       "15°C water with 65°C water in proportion, the pipe loses no heat, and the sensor has a six "
-      "second time constant and no noise. Real sensors are noisy, which the rate term amplifies."
+      "second time constant and no noise. Real sensors are noisy, which the rate term amplifies. "
+      "A sensor this slow misses a lot: “As tuned” is safe, yet its water reaches 63°C, and is "
+      "above 43°C for 5.5 seconds. And the valve can still be swinging in a settled run."
     </p>
   </Chapter>
 }

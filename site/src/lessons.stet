@@ -103,7 +103,7 @@ pub const rate = Lesson {
     Experiment {
       label: "A touch",
       settings: Settings { tuning: well_tuned },
-      note: "A sliver of teal below zero eases the valve off early, and the water glides into the band.",
+      note: "A sliver of teal below zero eases the valve off early, and the reading glides into the band.",
     },
     Experiment {
       label: "Jumpy",
@@ -148,7 +148,7 @@ pub const strength = Lesson {
     Experiment {
       label: "As tuned",
       settings: Settings { tuning: well_tuned },
-      note: "Quick and safe. How far can you turn it up before it hurts someone?",
+      note: "Quick, and safe by the sensor. How far can you turn it up before the reading passes 43°C?",
     },
     Experiment {
       label: "Turned up",

@@ -46,12 +46,12 @@ pub fn summarize(run: Run) -> Summary {
   claim never panics
   claim result.is_true_of(run)
 
-  // Nobody is told "Settled" of a shower that's scalding or cold as its chart ends.
+  // Nobody is told "Settled" of a shower whose sensor is hot or cold as its chart ends.
   claim if result.headline.starts_with("Settled") {
     run.size() == last_step + 1 and (run.reading(last_step) - 38 * degree).abs() <= degree
   }
 
-  // Nor is anyone given a tick for a shower that was ever too hot to stand under.
+  // Nor is anyone given a tick for a shower whose sensor ever read a scald.
   claim if result.tone == :good {
     every reading in run.readings { reading <= 43 * degree }
   }

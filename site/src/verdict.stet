@@ -125,7 +125,7 @@ pub fn safety(run: Run) -> Safety {
   claim never panics
   claim result.is_true_of(run)
 
-  // Nobody is told "safe" of a shower that was ever too hot to stand under.
+  // Nobody is told "safe" of a shower whose sensor ever read a scald.
   claim if result == :safe {
     every reading in run.readings { reading <= 43 * degree }
   }
