@@ -2,13 +2,19 @@
 """Reads back how the page is painted in each theme. A page test can't turn on a contrast theme."""
 
 import base64
+import colorsys
 import json
 import math
 import sys
 
 from chromium import open_tab
 
-KINDS = {"safe": "solid", "scalded": "striped", "unsettled": "hollow"}
+# Solid green, striped yellow and hollow red, in the key's order. The hues are in degrees.
+LOOKS = {
+    "safe": ("solid", range(130, 160)),
+    "scalded": ("striped", range(35, 55)),
+    "unsettled": ("hollow", range(0, 20)),
+}
 failures = []
 
 
@@ -56,23 +62,28 @@ class Picture:
         self.rows = decode(tab.call("Page.captureScreenshot", clip=clip)["data"])
         self.paper = self.rows[0][0]
 
-    def pixels(self, box, inset=0):
+    def pixels(self, box):
         x, y, width, height = box
-        left, right = (round(2 * (edge - self.x)) for edge in (x + inset, x + width - inset))
-        top, bottom = (round(2 * (edge - self.y)) for edge in (y + inset, y + height - inset))
+        left, right = (round(2 * (edge - self.x)) for edge in (x, x + width))
+        top, bottom = (round(2 * (edge - self.y)) for edge in (y, y + height))
         return [pixel for row in self.rows[top:bottom] for pixel in row[left:right]]
 
     def ink(self, box):
         """The color in the box that stands out most."""
         return max(self.pixels(box), key=lambda pixel: contrast(pixel, self.paper))
 
-    def pattern(self, box):
-        inside = [contrast(pixel, self.paper) for pixel in self.pixels(box, min(2, box[3] / 2 - 0.5))]
-        if contrast(self.ink(box), self.paper) < 1.5:
-            return "blank"
+    def look(self, box):
+        """A mark's pattern and hue, down its middle, since the chosen one's ring covers its sides."""
+        x, y, width, height = box
+        middle, edge = x + width / 2 - 1, min(2, height / 2 - 0.25)
+        ink = self.ink([middle, y, 2, height])
+        inside = [contrast(it, self.paper) for it in self.pixels([middle, y + edge, 2, height - 2 * edge])]
+        if contrast(ink, self.paper) < 1.5:
+            return "blank", None
+        hue = 360 * colorsys.rgb_to_hsv(*ink)[0]
         if max(inside) < 1.3:
-            return "hollow"
-        return "solid" if max(inside) < 1.1 * min(inside) else "striped"
+            return "hollow", hue
+        return "solid" if max(inside) < 1.1 * min(inside) else "striped", hue
 
 
 def contrast(one, other):
@@ -83,24 +94,33 @@ def contrast(one, other):
 
 
 def check_marks(group, marks, kinds):
-    """Each mark has its kind's pattern and its key's color, and no two kinds share either."""
+    """Each mark, and each sample in the key, has its own kind's pattern and hue."""
     picture = Picture(group)
-    samples = dict(zip(KINDS, boxes(f"{group} .safety-key .swatch"), strict=True))
-    for kind, box in [*samples.items(), *zip(kinds, boxes(f"{group} {marks}"), strict=True)]:
-        pattern = picture.pattern(box)
-        expect(pattern == KINDS[kind], f"in {group}, a run that's {kind} is {pattern}")
-        likest = min(KINDS, key=lambda other: math.dist(picture.ink(box), picture.ink(samples[other])))
-        expect(likest == kind, f"in {group}, a run that's {kind} has the color of {likest}")
+    places = boxes(f"{group} {marks}") + boxes(f"{group} .safety-key .swatch")
+    for kind, box in zip([*kinds, *LOOKS], places, strict=True):
+        (pattern, hue), (due_pattern, due_hues) = picture.look(box), LOOKS[kind]
+        expect(pattern == due_pattern, f"in {group}, a run that's {kind} is {pattern}")
+        expect(hue is None or int(hue) in due_hues, f"in {group}, a run that's {kind} has the wrong hue")
 
 
+def pick(buttons, index):
+    tab.evaluate(f"document.querySelectorAll('{buttons}')[{index}].click()")
+
+
+# The one that's chosen is painted differently, so each kind takes its turn, ending at "As tuned".
 def check_margins():
     kinds = ["unsettled"] + 12 * ["safe"] + 10 * ["scalded"] + 6 * ["unsettled"]
     for figure in ["#strength", "#workshop"]:
-        check_marks(f"{figure} .margin", ".cells .swatch", kinds)
+        for chosen in [13, 23, 8]:
+            pick(f"{figure} .cells button", chosen)
+            check_marks(f"{figure} .margin", ".cells .swatch", kinds)
 
 
 def check_bars():
-    check_marks("#pipe .sweep", ".bar", 6 * ["safe"] + 4 * ["scalded"] + 5 * ["unsettled"])
+    for chosen in [6, 10, 4]:
+        pick("#pipe .bars button", chosen)
+        check_marks("#pipe .sweep", ".bar", 6 * ["safe"] + 4 * ["scalded"] + 5 * ["unsettled"])
+
     picture = Picture("#pipe .sweep")
     [number] = boxes("#pipe .bar b")
     for (x, top, width, _), bar in zip(boxes("#pipe .bars button"), boxes("#pipe .bar")):
@@ -120,18 +140,51 @@ def check_tracks():
             picture, [[x, y, width, height]] = Picture(slider), boxes(slider)
 
             # The thumb can cover only one of these.
-            spots = [[x + share * width, y + height / 2 - 1, 1, 2] for share in (0.1, 0.5, 0.9)]
+            spots = [[x + share * width, y, 1, height] for share in (0.1, 0.5, 0.9)]
             shown = [spot for spot in spots if contrast(picture.ink(spot), picture.paper) > 3]
             expect(len(shown) >= 2, f"{slider} has no track")
 
 
-with open_tab() as tab:
+# A mark is whatever says something by its paint alone: anything in a figure that has no words, any
+# sample that's drawn before a key's words, and each term, whose edge is the key to its band.
+PAINTS = r"""[...document.querySelectorAll('figure :not(button, input)')].flatMap(it => {
+    const sample = getComputedStyle(it, '::before'), styles = sample.content == 'none' ? [] : [sample]
+    if (!it.textContent || it.matches('.term')) styles.push(getComputedStyle(it))
+
+    // A mark may be painted more strongly, so only no opacity at all counts as a difference.
+    const opaque = color => /^rgba.*, 0\)$/.test(color) ? null : color.replace(/ \/ .*\)/, ')')
+    return styles.map(style => [[it.localName, ...it.classList].join('.'), [
+        style.backgroundImage != 'none',
+        opaque(style.backgroundColor),
+        style.borderTopWidth != '0px' && opaque(style.borderTopColor),
+        style.borderLeftWidth != '0px' && opaque(style.borderLeftColor),
+    ]])
+})"""
+
+
+def check_paints(scheme):
+    """A contrast theme takes no mark's color or pattern away, so each key matches its chart."""
     tab.load(1280, 800)
+    pick("#workshop .choices button", 2)
+    pick("#workshop .switch", 1)
+    pick("#cap .choices button", 1)
+    tab.wait_until("document.body.textContent.includes('Tunings that settle')")
+    set_theme(scheme, "none")
+    ordinary = tab.evaluate(PAINTS)
+    set_theme(scheme, "active")
+    for (name, paint), (_, forced) in zip(ordinary, tab.evaluate(PAINTS), strict=True):
+        expect(paint == forced, f"{name} loses its paint")
+
+
+with open_tab() as tab:
     for scheme in ["light", "dark"]:
         theme = f"{scheme} contrast"
-        set_theme(scheme, "active")
-        check_margins()
-        check_bars()
+        check_paints(scheme)
+        tab.load(1280, 800)
         check_tracks()
+        for theme, forced in [(f"{scheme} contrast", "active"), (scheme, "none")]:
+            set_theme(scheme, forced)
+            check_margins()
+            check_bars()
 
 sys.exit("\n".join(dict.fromkeys(failures)) or None)
