@@ -47,6 +47,13 @@ strong.scald { color: var(--scald); }
 .swatch.scalded { --tone: var(--scald); background: repeating-linear-gradient(135deg, var(--ink) 0 1.5px, rgb(240 190 60 / 0.35) 1.5px 4px); }
 .swatch.unsettled { --tone: var(--hot); border: 1px solid var(--ink); background: color-mix(in srgb, var(--ink) 10%, transparent); }
 
+/* A contrast theme strips backgrounds and recolors borders, but leaves an SVG's paint alone. So
+   whatever says something by its paint opts out, here and in each view's own sheet. */
+
+@media (forced-colors: active) {
+  .swatch { forced-color-adjust: none; }
+}
+
 /* A figure has its controls beside its display, or below it on a narrow screen. */
 
 .bench {
@@ -92,6 +99,11 @@ strong.scald { color: var(--scald); }
   border-radius: 50%;
   background: var(--card);
 }
+
+@media (forced-colors: active) {
+  [type="range"] { color: CanvasText; forced-color-adjust: none; }
+}
+
 .knob .setting { font-weight: 700; }
 
 .buttons, .choices { display: flex; flex-wrap: wrap; gap: 0.4rem; }

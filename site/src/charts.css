@@ -81,3 +81,8 @@ span.sag { position: absolute; inset-block: 0; padding: 0.15rem 0.3rem; border-i
   .title.crowded { gap: 0.35rem; margin-inline-end: -0.75rem; }
   .crowded .key::before { width: 0.7rem; margin-inline-end: 0.2rem; }
 }
+
+@media (forced-colors: active) {
+  .key::before, .cursor { forced-color-adjust: none; }
+  rect.in-pipe, .key.in-pipe::before { opacity: 0.3; }
+}

@@ -27,3 +27,8 @@
   .bench { --valve-height: 4rem; }
   .handle { order: -1; }
 }
+
+/* The middle of the valve's track is too pale to do without an edge. */
+@media (forced-colors: active) {
+  .handle input { border: 1px solid; }
+}

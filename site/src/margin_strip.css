@@ -9,3 +9,8 @@
 [aria-pressed="true"] .swatch { box-shadow: 0 0 0 1px var(--card), 0 0 0 3px var(--foreground); }
 
 .advice { margin: 0.15rem 0 0; font-size: 0.9rem; font-weight: 700; text-align: center; }
+
+/* The look would put each cell in a box, and tint the chosen one. */
+@media (forced-colors: active) {
+  .cells button { border: 0; background: none; }
+}

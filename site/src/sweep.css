@@ -8,3 +8,10 @@ p { margin: 0; }
 .bar b { position: absolute; bottom: 100%; left: 50%; z-index: 1; translate: -50% 0; font-size: 0.75rem; }
 
 .axis { display: flex; justify-content: space-between; color: var(--muted-foreground); font-size: 0.75rem; }
+
+/* The look would put each bar in a box of full height, and fill the chosen one's. */
+@media (forced-colors: active) {
+  .bars button { border: 0; background: none; }
+  .bar { --depth: 100%; }
+  .bar b { background: Canvas; color: CanvasText; }
+}

@@ -52,3 +52,8 @@ rect.scalded { fill: var(--amber); }
 @media (max-width: 24rem) {
   .heading { margin-inline-start: 0; }
 }
+
+@media (forced-colors: active) {
+  .key::before, .marker { forced-color-adjust: none; }
+  .key::before { outline: 1px solid CanvasText; }
+}

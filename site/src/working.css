@@ -27,3 +27,7 @@
 @media (max-width: 30rem) {
   .working { min-height: 4.6rem; }
 }
+
+@media (forced-colors: active) {
+  .term { color: CanvasText; forced-color-adjust: none; }
+}
