@@ -1,5 +1,5 @@
 import test_tabs { BrowserTab, css, open_tab, role, wait }
-import ./helpers { choose, slide }
+import ./helpers { choose, open_on_phone, slide, slider }
 
 with test_tabs
 
@@ -102,4 +102,27 @@ test "the keyboard is told the replay's speed, and nothing is told to a mouse al
   expect tab.is_focused(css(replay))
   expect tab.texts(role(:tooltip)) == ["Replay at 3 times life speed"]
   expect tab.count(css("main [title]")) == 0
+}
+
+fn tap_at(tab: BrowserTab, target: Str, x: F64, y: F64) {
+  tab.finger_down(target, x, y)
+  tab.finger_up()
+}
+
+test "on a phone, the button's right edge plays and stops, and the thumb drags from beside it" {
+  tab = open_on_phone()
+  button = tab.bounding_box(css(replay))
+  tap_at(tab, css(replay), button.width - 2.0, button.height / 2.0)
+  wait(1s)
+  expect tab.name_of(css(replay)) == "Stop" and step(tab) > 0
+  tap_at(tab, css(replay), button.width - 2.0, button.height / 2.0)
+  expect tab.name_of(css(replay)) == "Replay from the start"
+
+  time = slider("present", "Time")
+  slide(tab, "present", "Time", 0)
+  expect not tab.bounding_box(time).overlaps(tab.bounding_box(css(replay)))
+  tab.finger_down(time, 9.0, 12.0)
+  tab.finger_move(time, tab.bounding_box(time).width - 1.0, 12.0)
+  tab.finger_up()
+  expect tab.has_text(css("#present .moment"), "60.0 s,")
 }
