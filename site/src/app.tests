@@ -1,5 +1,5 @@
 import test_tabs { BrowserTab, css, open_tab, wait }
-import ./helpers { choose, flip, slide }
+import ./helpers { all_lessons, choose, flip, open_on_phone, slide }
 
 test "the page has its title" with test_tabs {
   tab = open_tab("/")
@@ -165,4 +165,30 @@ test "nothing that a reader does at random breaks the page" with test_tabs {
   tab = open_tab("/")
   tab.set_frame_rate(5)
   tab.run_random_steps(40)
+}
+
+test "at any width, with a finger or a mouse, no control covers another or leaves its figure"
+    with test_tabs {
+  set_time_limit(120s)
+  has_touch_screen = each(true, false)
+  tab = if has_touch_screen { open_on_phone() } else { open_tab("/") }
+  for width in [320, 353, 360, 390, 449, 600, 864, 866, 1280] {
+    tab.resize(width, 700)
+    expect not tab.overflows_horizontally(css("html, .title, .heading, .margin"))
+    for figure in ["hand"] + all_lessons.map(lesson => "{lesson.id}") {
+      frame = tab.bounding_box(css("#{figure}"))
+      controls = tab.bounding_boxes(css("#{figure} :is(button, input, .scrubber, .field)"))
+      for i, control in controls {
+        expect frame.x + 1.0 < control.x and control.x + control.width < frame.x + frame.width - 1.0
+        expect controls[..i].filter(other => other.overlaps(control)) == []
+      }
+    }
+
+    // The thumb is 18 pixels wide, so its middle travels from one end of the charts to the other.
+    plots = tab.bounding_boxes(css(".charts .temperature .plot"))
+    for i, time in tab.bounding_boxes(css(".transport input")) {
+      expect (time.x + 9.0 - plots[i].x).abs() < 0.1
+      expect (time.width - 18.0 - plots[i].width).abs() < 0.1
+    }
+  }
 }
