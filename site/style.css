@@ -11,7 +11,7 @@
   --hot: light-dark(#c2361f, #ff8a70);
   --scald: light-dark(#8f5f00, #f0c648);
   --cold: light-dark(#2069c4, #6fb1ff);
-  /* The room to the left of a chart, for its scale. */
+  /* The room to the left of a chart, for its scale, and for the play button below that. */
   --gutter: 2.6rem;
 }
 
@@ -119,7 +119,7 @@ strong.scald { color: var(--scald); }
 
 @media (max-width: 54rem) {
   main { padding-inline: 0.75rem; }
-  .bench { --plot-height: 7.5rem; --gutter: 2.3rem; grid-template-columns: minmax(0, 1fr); }
+  .bench { --plot-height: 7.5rem; grid-template-columns: minmax(0, 1fr); }
   .display { order: -1; padding: 0.5rem; }
   .controls { border-inline-end: 0; border-top: 1px solid var(--border); }
 }

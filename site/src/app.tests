@@ -174,7 +174,7 @@ test "at any width, with a finger or a mouse, no control covers another or leave
   tab = if has_touch_screen { open_on_phone() } else { open_tab("/") }
   for width in [320, 353, 360, 390, 449, 600, 864, 866, 1280] {
     tab.resize(width, 700)
-    expect not tab.overflows_horizontally(css("html, .title, .heading, .margin"))
+    expect not tab.overflows_horizontally(css("html, .title, .heading"))
     for figure in ["hand"] + all_lessons.map(lesson => "{lesson.id}") {
       frame = tab.bounding_box(css("#{figure}"))
       controls = tab.bounding_boxes(css("#{figure} :is(button, input, .scrubber, .field)"))

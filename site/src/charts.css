@@ -72,7 +72,7 @@ span.sag { position: absolute; inset-block: 0; padding: 0.15rem 0.3rem; border-i
 .time-axis { position: relative; height: 1.4rem; font-size: 0.75rem; color: var(--muted-foreground); }
 .time-axis span { position: absolute; top: 0.2rem; translate: -50% 0; white-space: nowrap; }
 
-@media (max-width: 22rem) {
+@media (max-width: 22.4rem) {
   .title { gap: 0.4rem; margin-inline-start: calc(-1 * var(--gutter)); }
 }
 
