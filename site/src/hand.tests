@@ -190,3 +190,18 @@ test "the valve's chart shows each move, and shades the last three seconds" {
   expect tab.attribute(css("#hand rect.in-pipe"), "x") == "570"
   expect tab.attribute(css("#hand rect.in-pipe"), "width") == "30"
 }
+
+fn heading(tab: BrowserTab) -> Text { tab.texts(css("header p"))[0].cut('.').0 }
+
+test "the heading follows the first figure's pipe, and the chapters don't" {
+  tab = open_tab("/")
+  expect heading(tab) == "This shower is three seconds from its valve"
+  tab.click("7.0 s")
+  expect heading(tab) == "This shower is seven seconds from its valve"
+  tab.type("Hot water valve", "100")
+  tab.click("Start over")
+  expect heading(tab) == "This shower is seven seconds from its valve"
+  tab.click("0.5 s")
+  expect heading(tab) == "This shower is half a second from its valve"
+  expect tab.screen().contains("three seconds of too much were already in the pipe")
+}
