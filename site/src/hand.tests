@@ -1,5 +1,5 @@
 import test_tabs { BrowserTab, css, open_tab, wait }
-import ./helpers { drawn, outcome }
+import ./helpers { drawn, outcome, slide }
 
 with test_tabs
 
@@ -204,4 +204,22 @@ test "the heading follows the first figure's pipe, and the chapters don't" {
   tab.click("0.5 s")
   expect heading(tab) == "This shower is half a second from its valve"
   expect tab.screen().contains("three seconds of too much were already in the pipe")
+}
+
+test "whichever pipe is offered, the heading gives the time that its water takes to arrive" {
+  tab = open_tab("/")
+  for pipe in tab.texts(css("#hand .choices button")) {
+    tab.click(pipe)
+    for figure in ["pipe", "strength", "workshop"] { slide(tab, figure, "Time in the pipe", 45) }
+    tab.type("Hot water valve", "100")
+    tab.click("Let go and skip ahead")
+    time = match drawn(tab, "#hand .reading").find_where(value => value != 1500) {
+      some(5) => "half a second"
+      some(30) => "three seconds"
+      some(70) => "seven seconds"
+      else => panic("this test has no words for the {pipe} pipe")
+    }
+
+    expect heading(tab) == "This shower is {time} from its valve"
+  }
 }
