@@ -7,7 +7,7 @@ view Page() {
     <header>
       <h1>"Steering with a Delay"</h1>
       <p>
-        "This shower is three seconds from its valve. Bring it to "
+        "This shower is {hand.chosen_pipe.in_words} from its valve. Bring it to "
         <strong class="target">"38°C, give or take a degree"</strong>
         ", and hold it there. How hard can that be?"
       </p>

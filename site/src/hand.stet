@@ -16,9 +16,14 @@ const step_ms = 1000.0 / F64(steps_per_second)
 // A hidden tab gets no frames, so a long gap between two counts as only this much.
 const longest_frame_ms = 250.0
 
-const pipe_choices: List<Delay> = [5, 30, 70]
+pub table Pipe | delay: Delay | in_words: Str {
+  short        | 5            | "half a second"
+  usual        | 30           | "three seconds"
+  long         | 70           | "seven seconds"
+}
 
-var run = Run(Rig {})
+pub var chosen_pipe = Pipe.usual
+var run = Run(Rig { delay: @chosen_pipe.delay })
 
 // Where the reader is holding the valve, in percent.
 var handle = 0
@@ -62,8 +67,9 @@ fn let_go() {
   @is_flowing = false
 }
 
-fn start_over(delay: Delay) {
-  @run = Run(Rig { delay })
+fn start_over(choice: Pipe) {
+  @chosen_pipe = choice
+  @run = Run(Rig { delay: choice.delay })
   @handle = 0
   @is_flowing = false
 }
@@ -119,7 +125,7 @@ view Buttons() {
       class="small"
       class.primary={@run.is_over()}
       disabled={not @has_begun}
-      on.click={start_over(@run.rig.delay)}
+      on.click={start_over(@chosen_pipe)}
     >
       <Icon name={icons.rotate_ccw}/>
       "Start over"
@@ -130,13 +136,13 @@ view Buttons() {
 view PipeChoice() {
   <div class="choices" role="group" aria-label="Start over with another pipe">
     <span class="eyebrow">"Start over with another pipe"</span>
-    for delay in pipe_choices {
+    for choice in Pipe.all {
       <button
         class="small"
-        aria-pressed={delay == @run.rig.delay}
-        on.click={if delay != @run.rig.delay { start_over(delay) }}
+        aria-pressed={choice == @chosen_pipe}
+        on.click={if choice != @chosen_pipe { start_over(choice) }}
       >
-        {words.seconds(delay)}
+        {words.seconds(choice.delay)}
       </button>
     }
   </div>
