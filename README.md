@@ -14,13 +14,16 @@ It's written in Stet, whose pages are experimental. It has only been tried in Ch
 
     stet run --watch                  # serves it at http://127.0.0.1:8080 (needs Node 22.15)
     stet prove --thorough
-    stet test --thorough --scripts    # some of the tests need Chromium
+    stet test --thorough --scripts    # some of the tests need Chromium, and test/ needs Python 3.10
     stet release                      # writes the site to site/dist
 
 ## Scalds, strength and the margin
 
 - A run **scalds** if the sensor ever reads above 43°C. It's **safe** if it settles and never
   scalds. Nothing shows any other run as safe. A scald doesn't change whether or when a run settles.
+- Settled, scalds and safe all go by the slow sensor. The water can be much hotter: "As tuned" is
+  safe, and its water reaches 63°C. The valve can still be swinging in a settled run. The essay says
+  so, and never says or implies that a run hurts nobody if its water passes 43°C.
 - A reading prints above 43.0°C, and an overshoot above 5.0°, just when the exact one is above.
 - The **strength**, from ×0.2 to ×3.0 by tenths, multiplies all three gains exactly, and leaves the
   cap alone. The pipe's delay, the valve's limits and "settled" are the same at every strength.
@@ -41,6 +44,25 @@ It's written in Stet, whose pages are experimental. It has only been tried in Ch
   "cut off". The verdict, the margin and the map follow the switch, and her last run by hand stays.
 - The switch changes no reading up to and including the first above 43°C. So it never hides a
   scald, and never changes which runs are safe. With it off, only the terms move the valve.
+
+## Touch, themes and the heading
+
+- **Scrolling a controller's figure never changes it.** A finger sets a slider, or the moment on the
+  charts, only by a tap or by a drag of over 15 px that's more sideways than up or down. A finger
+  that lands to stop a coasting page isn't a tap. The first figure's valve moves as soon as it's
+  touched, and doesn't scroll the page. A mouse over the charts picks the moment that it's on.
+- The whole of each play button plays and stops, and the time slider's thumb is under the cursor.
+- **A run that scalds is never drawn like a safe one, in any theme.** In a contrast theme the words
+  take the theme's colors, while the charts, cells, bars and keys keep their own. Every slider has a
+  track.
+- The heading gives the first figure's pipe. The chapters speak of the three second one.
+
+## Limits
+
+- A tap near the map's edge can pick a neighboring square. The sliders and the verdict are true of
+  the square that was picked.
+- A run by hand on the 0.5 s pipe is never drawn in the workshop, whose shortest pipe is 1.0 s.
+- Larger text may not fit a small phone.
 
 ## The rules that it keeps
 
@@ -112,10 +134,19 @@ The proofs cover the numbers and the verdicts. They don't cover drawing them on 
 - A headline's icon, the rest of the sentence under it, and that a run that never scalds isn't said
   to have. Also how temperatures, overshoots, gains and percentages are printed.
 - The outcome of each suggested experiment, and that each challenge can be met.
-- Real time, pausing, hidden tabs, interrupted drags, scrolling by touch, and fitting a phone.
+- That the heading gives the first figure's pipe, and that the small print's 63°C is right. The
+  essay's words on harm are checked against the water, but only by looking for certain words.
+- Real time, pausing, hidden tabs, interrupted drags, fitting a phone, and that no control covers
+  another.
+- That four kinds of swipe change nothing, from every controller's slider and each other kind of
+  control, and that a tap, a drag, the keyboard and the mouse still set each slider. Touch is
+  emulated, and no real phone has been tried. (`touch.tests`, test/coasting.py)
+- That the margins' cells, the bars and their keys have the right pattern and hue in the light, dark
+  and two contrast themes, and that a contrast theme keeps each mark's paint and each slider's track.
+  The contrast themes are emulated too. (test/contrast.py)
 
 That a slider's position is in range, that a run isn't advanced past its minute, and that a finished
-map isn't advanced, are checked on every call. Nothing checks the style sheets' colors.
+map isn't advanced, are checked on every call. Nothing checks the style sheets' other colors.
 
 ## Choices where the brief was silent
 
@@ -142,14 +173,15 @@ turns the gains down, since that would give the cure away.
 
 ## The code
 
-All of it is in site/src, with each file's tests and styles beside it.
+All of it is in site/src, with each file's tests and styles beside it. The scripts in test/ drive
+Chromium themselves, since a page test can't turn on a contrast theme or leave the page coasting.
 
 | | |
 |-|-|
 | The rules | `units`, `valve`, `rig`, `run`, `controller`, `verdict` |
 | What's worked out for show | `bands`, `plot`, `cut_off`, `pipework`, `survey`, `bars`, `margin`, `summary`, `logbook`, `words` |
 | The essay | `app`, `essay`, `lessons`, `knobs` |
-| The figures | `hand`, `attempts`, `figure`, `picture`, `charts`, `replay`, `working`, `formula`, `outcome`, `sweep`, `tuning_map`, `margin_strip`, `safety_key` |
+| The figures | `hand`, `attempts`, `figure`, `picture`, `charts`, `replay`, `working`, `formula`, `outcome`, `sweep`, `tuning_map`, `margin_strip`, `safety_key`, `slider`, `finger` |
 
 It uses Stet's look, icons and tooltips, and the browser's own sliders. Of Stet's other parts, it
 leaves widgets/range_slider since each slider has one thumb, widgets/tabs since the experiments are
