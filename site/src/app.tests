@@ -1,5 +1,5 @@
 import test_tabs { BrowserTab, css, open_tab, wait }
-import ./helpers { all_lessons, choose, flip, open_on_phone, slide }
+import ./helpers { all_lessons, choose, flip, hold, open_on_phone, slide }
 
 test "the page has its title" with test_tabs {
   tab = open_tab("/")
@@ -73,8 +73,7 @@ test "at any width, the longest numbers and keys fit, and move nothing" with tes
   set_time_limit(120s)
   tab = open_tab("/")
   heights = display_heights(tab)
-  tab.type("Hot water valve", "100")
-  tab.click("Let go and skip ahead")
+  hold(tab, 100)
   for (figure, experiment) in [("present", "Fierce"), ("rate", "Jumpy"), ("limits", "Slow")] {
     choose(tab, figure, experiment)
   }

@@ -1,12 +1,7 @@
-import test_tabs { BrowserTab, css, open_tab, wait }
-import ./helpers { drawn, flip, slide }
+import test_tabs { css, open_tab, wait }
+import ./helpers { drawn, flip, hold, slide }
 
 with test_tabs
-
-fn hold(tab: BrowserTab, opening: Int) {
-  tab.type("Hot water valve", "{opening}")
-  tab.click("Let go and skip ahead")
-}
 
 test "a finished run is listed once, newest first, and an abandoned one isn't" {
   tab = open_tab("/")

@@ -1,5 +1,5 @@
 import test_tabs { BrowserTab, css, open_tab }
-import ./helpers { choose, drawn, flip, range_shown, slide }
+import ./helpers { all_lessons, choose, drawn, flip, hold, range_shown, slide }
 import ./knobs { Knob }
 import ./lessons { Lesson }
 
@@ -100,8 +100,7 @@ test "each tick's label is level with the line for its value" {
 // A line that ran off its chart could hide a scald, or a valve that's past its limit.
 test "the charts have room for the hottest water and the widest valve" {
   tab = open_tab("/")
-  tab.type("Hot water valve", "100")
-  tab.click("Let go and skip ahead")
+  hold(tab, 100)
   expect drawn(tab, "#hand .reading").max() == 6499
   for (chart, line) in [("temperature", "reading"), ("valve", "opening")] {
     frame = tab.bounding_box(css("#hand .{chart} svg"))
@@ -123,10 +122,7 @@ fn expect_nothing_cut_off(tab: BrowserTab, lesson: Lesson) {
 
 test "every line and band fits its chart, in each experiment and at each end of each slider" {
   set_time_limit(120s)
-  lesson = each(
-    lessons.present, lessons.accumulated, lessons.rate, lessons.pipe, lessons.strength,
-    lessons.limits, lessons.cap, lessons.workshop,
-  )
+  lesson = each(all_lessons)
   tab = open_tab("/")
   for experiment in lesson.experiments {
     choose(tab, lesson.id, experiment.label)

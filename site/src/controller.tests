@@ -1,3 +1,4 @@
+import ./helpers { as_tuned }
 import ./valve { Valve }
 import ./verdict { judge }
 
@@ -102,10 +103,10 @@ test "every step agrees with the textbook's loop" (rig: Rig, tuning: Tuning) {
 
 test "so does a run that meets both limits, the cap and the sag" {
   rig = Rig { delay: 45, valve: Valve { widest: 70 * percent, stroke: 150 }, boiler_sags: true }
-  expect_textbook(rig, Tuning { present: 300, accumulated: 40, rate: 250, cap: 60 * percent })
+  expect_textbook(rig, Tuning { ..as_tuned, cap: 60 * percent })
 }
 
-const cutting_off = Tuning { present: 300, accumulated: 40, rate: 250, has_cut_off: true }
+const cutting_off = Tuning { ..as_tuned, has_cut_off: true }
 
 test "so does a run that's cut off, whatever its valve and its cap" {
   (stroke, cap) = each((0, 100), (0, 60), (30, 100), (200, 100))

@@ -1,7 +1,7 @@
 import test_tabs { BrowserTab, css, open_tab }
 import ./helpers { drawn, flip, slide }
 
-// The figures in this file are the ticket's, or were worked out by a model in floating point.
+// The figures in this file were worked out apart from the page.
 
 // The first and last step of each shaded stretch. A step's shade reaches half a step either way.
 fn shaded(tab: BrowserTab) -> List<(F64, F64)> {

@@ -1,5 +1,5 @@
 import test_tabs { BrowserTab, css, open_tab, wait }
-import ./helpers { drawn, outcome, slide }
+import ./helpers { drawn, hold, outcome, slide }
 
 with test_tabs
 
@@ -41,8 +41,7 @@ test "a run isn't called settled while it's still going" {
 
 test "the chart marks the moment of settling" {
   tab = open_tab("/")
-  tab.type("Hot water valve", "46")
-  tab.click("Let go and skip ahead")
+  hold(tab, 46)
 
   // 21.6 seconds is 36% of the minute.
   expect tab.attribute(css("#hand .settled"), "style")?.contains("left: 36%") == true
@@ -53,8 +52,7 @@ test "leaving the band late loses it" {
   tab.set_frame_rate(5)
   tab.type("Hot water valve", "46")
   wait(45s)
-  tab.type("Hot water valve", "60")
-  tab.click("Let go and skip ahead")
+  hold(tab, 60)
   expect outcome(tab, "hand")
     == ["Not settled", "It ends 6.1° too hot. Overshoot: 6.1°. Scalded at 55.4 s."]
   expect tab.is_visible(css("#hand .outcome.bad")) and tab.is_visible(css(".attempts .bad"))
@@ -69,8 +67,7 @@ fn finish_with_move(tab: BrowserTab, from: Int, step: Int, to: Int) {
   tab.type("Hot water valve", "{from}")
   wait(100ms * (step - 5))
   while drawn(tab, "#hand .opening").size < step { wait(50ms) }
-  tab.type("Hot water valve", "{to}")
-  tab.click("Let go and skip ahead")
+  hold(tab, to)
   expect drawn(tab, "#hand .opening")
     == List.filled(step, from * 100) + List.filled(601 - step, to * 100)
 }
@@ -165,8 +162,7 @@ test "starting over keeps the pipe that was chosen" {
   tab.click("7.0 s")
   tab.type("Hot water valve", "100")
   tab.click("Start over")
-  tab.type("Hot water valve", "100")
-  tab.click("Let go and skip ahead")
+  hold(tab, 100)
   expect tab.texts(css("#hand [aria-pressed=true]")) == ["7.0 s"]
   expect drawn(tab, "#hand .reading").find_where(value => value != 1500) == 70
 }
@@ -184,8 +180,7 @@ test "the valve's chart shows each move, and shades the last three seconds" {
   tab.type("Hot water valve", "80")
   wait(2s)
   moved = drawn(tab, "#hand .opening").size
-  tab.type("Hot water valve", "25")
-  tab.click("Let go and skip ahead")
+  hold(tab, 25)
   expect drawn(tab, "#hand .opening") == List.filled(moved, 8000) + List.filled(601 - moved, 2500)
   expect tab.attribute(css("#hand rect.in-pipe"), "x") == "570"
   expect tab.attribute(css("#hand rect.in-pipe"), "width") == "30"
@@ -211,8 +206,7 @@ test "whichever pipe is offered, the heading gives the time that its water takes
   for pipe in tab.texts(css("#hand .choices button")) {
     tab.click(pipe)
     for figure in ["pipe", "strength", "workshop"] { slide(tab, figure, "Time in the pipe", 45) }
-    tab.type("Hot water valve", "100")
-    tab.click("Let go and skip ahead")
+    hold(tab, 100)
     time = match drawn(tab, "#hand .reading").find_where(value => value != 1500) {
       some(5) => "half a second"
       some(30) => "three seconds"

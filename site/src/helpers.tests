@@ -1,7 +1,11 @@
 import test_tabs { BrowserTab, css, open_blank_tab }
+import ./controller { Tuning }
 import ./lessons { accumulated, cap, limits, pipe, present, rate, strength, workshop }
 
 pub const all_lessons = [present, accumulated, rate, pipe, strength, limits, cap, workshop]
+
+// The gains of "As tuned". They aren't taken from the lessons, so that a slip there is noticed.
+pub const as_tuned = Tuning { present: 300, accumulated: 40, rate: 250 }
 
 // With a touch screen, the buttons are larger than they are for a mouse.
 pub fn open_on_phone(width: Int = 390) -> BrowserTab {
@@ -44,4 +48,10 @@ pub fn slide(tab: BrowserTab, figure: Str, label: Str, position: Int) {
 
 pub fn flip(tab: BrowserTab, figure: Str, label: Str) {
   tab.click(css("#{figure} label", text: label))
+}
+
+// Puts the first figure's valve at this opening, and skips to the end of the minute.
+pub fn hold(tab: BrowserTab, opening: Int) {
+  tab.type("Hot water valve", "{opening}")
+  tab.click("Let go and skip ahead")
 }

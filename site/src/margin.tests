@@ -1,3 +1,4 @@
+import ./helpers { as_tuned }
 import ./rig { Rig }
 import ./units { percent }
 import ./valve { Valve }
@@ -14,10 +15,8 @@ fn strip(margin: Margin) -> Text {
     .join("")
 }
 
-const well_tuned = Tuning { present: 300, accumulated: 40, rate: 250 }
-
 test "too weak is sent up, too strong is sent down, and both ends of the stretch are in it" {
-  margin = Margin(Settings { tuning: well_tuned })
+  margin = Margin(Settings { tuning: as_tuned })
   expect strip(margin) == ".SSSSSSSSSSSSxxxxxxxxxx......"
   expect margin.advise(2).text() == "Turn it up to ×0.3"
   for hers in 3..=14 {

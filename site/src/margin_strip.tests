@@ -7,7 +7,7 @@ fn advice(tab: BrowserTab, figure: Str) -> Text { tab.texts(css("#{figure} .advi
 
 fn cell(figure: Str, strength: Int) -> Text { "#{figure} .cells button:nth-child({strength - 1})" }
 
-test "the new figure opens with its 29 cells, its key and its line" {
+test "the strength's figure opens with its 29 cells, its key and its line" {
   tab = open_tab("/")
   expect advice(tab, "strength") == "Safe from ×0.3 to ×1.4"
   expect tab.count(css("#strength .cells button")) == 29

@@ -1,12 +1,11 @@
 import test_tabs { css, open_tab }
 import ./controller { Tuning }
-import ./helpers { choose, outcome, slide }
+import ./helpers { as_tuned, choose, outcome, slide }
 
 with test_tabs
 
 test "overshoot grows with every length of pipe past three seconds" {
-  tuning = Tuning { present: 300, accumulated: 40, rate: 250 }
-  peaks = bars.at_every_length(Settings { tuning }).map(bar => bar.peak)
+  peaks = bars.at_every_length(Settings { tuning: as_tuned }).map(bar => bar.peak)
   expect peaks.size == 15
   for i in 4..15 { expect peaks[i] > peaks[i - 1] }
 }
@@ -25,7 +24,6 @@ test "a bar has the height of its overshoot, and chooses its pipe" {
 
 // The pipe's figure has only one tuning, so the other is given to the bars directly.
 test "the bars follow the tuning" {
-  as_tuned = Tuning { present: 300, accumulated: 40, rate: 250 }
   turned_down = Tuning { ..as_tuned, present: 120, accumulated: 14 }
   gentle = bars.at_every_length(Settings { tuning: turned_down })
   expect words.off_target(gentle[14].peak) == "0.1°" and gentle.all(bar => bar.safety == :safe)
