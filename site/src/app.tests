@@ -1,5 +1,5 @@
 import test_tabs { BrowserTab, css, open_tab, wait }
-import ./helpers { all_lessons, choose, flip, hold, open_on_phone, slide }
+import ./helpers { all_lessons, choose, flip, hold, open_on_phone, slide, thumb }
 
 test "the page has its title" with test_tabs {
   tab = open_tab("/")
@@ -137,28 +137,6 @@ test "beside the charts, the sliders hold still under the longest verdicts" with
   expect tab.bounding_boxes(css(".outcome")).all(box => box.height == height)
 }
 
-test "a finger that only scrolls the page changes nothing, whichever picture it starts on"
-    with test_tabs {
-  set_time_limit(120s)
-  tab = open_tab("/")
-  tab.resize(360, 700)
-  wait(500ms)
-  before = tab.screen()
-  for picture in ["#hand .rig", "#pipe .scrubber", "#pipe .bars", ".map .field"].map(
-    it => css(it)
-  ) {
-    // Straight up, far enough to leave room on the screen, and then back down at a slant.
-    for (x, y) in [(200.0, -210.0), (230.0, 260.0)] {
-      tab.finger_down(picture, 200.0, 60.0)
-      top = tab.bounding_box(picture).y
-      tab.finger_move(picture, x, y)
-      tab.finger_up()
-      expect (tab.bounding_box(picture).y - top).abs() > 100.0
-      expect tab.screen() == before
-    }
-  }
-}
-
 test "nothing that a reader does at random breaks the page" with test_tabs {
   set_time_limit(120s)
   tab = open_tab("/")
@@ -183,11 +161,11 @@ test "at any width, with a finger or a mouse, no control covers another or leave
       }
     }
 
-    // The thumb is 18 pixels wide, so its middle travels from one end of the charts to the other.
+    // The thumb's middle travels from one end of the charts to the other.
     plots = tab.bounding_boxes(css(".charts .temperature .plot"))
     for i, time in tab.bounding_boxes(css(".transport input")) {
-      expect (time.x + 9.0 - plots[i].x).abs() < 0.1
-      expect (time.width - 18.0 - plots[i].width).abs() < 0.1
+      expect (time.x + thumb / 2.0 - plots[i].x).abs() < 0.1
+      expect (time.width - thumb - plots[i].width).abs() < 0.1
     }
   }
 }

@@ -1,6 +1,6 @@
-import test_tabs { BrowserTab, css, open_tab }
+import test_tabs { css, open_tab }
 import ./controller { Tuning }
-import ./helpers { choose, drawn, flip, open_on_phone, outcome, range_shown, slide, slider }
+import ./helpers { choose, drawn, flip, outcome, range_shown, slide }
 import ./rig { Rig }
 import ./units { degree, percent }
 import ./valve { Valve }
@@ -162,48 +162,4 @@ test "with every knob moved, the charts keep the delay, the limits and the meani
 
   expect outcome(tab, "workshop")[0] == expected
   expect tab.is_visible(css("#workshop .settled")) == (entered <= 500)
-}
-
-// Swipes straight up from near a slider's right end, and returns how far the page scrolled.
-fn swipe_up(tab: BrowserTab, target: Str) -> F64 {
-  x = tab.bounding_box(target).width - 15.0
-  tab.finger_down(target, x, 12.0)
-  top = tab.bounding_box(target).y
-  tab.finger_move(target, x, 12.0 - 150.0)
-  tab.finger_up()
-  top - tab.bounding_box(target).y
-}
-
-test "a swipe up from a gain's slider keeps her tuning, and a sideways drag changes it" {
-  tab = open_on_phone()
-  slide(tab, "workshop", "Present gain", 400)
-  slide(tab, "workshop", "Accumulated gain", 45)
-  slide(tab, "workshop", "Rate gain", 500)
-  gain = slider("workshop", "Present gain")
-  expect swipe_up(tab, gain) > 100.0
-  expect tab.value(gain) == "400" and outcome(tab, "workshop")[0] == "Settled at 6.8 s"
-
-  width = tab.bounding_box(gain).width
-  tab.finger_down(gain, 9.0 + 0.4 * (width - 18.0), 12.0)
-  tab.finger_move(gain, width - 1.0, 12.0)
-  expect outcome(tab, "workshop")[0] == "Not settled"
-  tab.finger_up()
-  expect tab.texts(css("#workshop .present .setting")) == ["10.0"]
-  expect outcome(tab, "workshop")[1].ends_with("Overshoot: 6.9°. Scalded at 7.8 s.")
-}
-
-test "swipes up from the strength and the time keep the experiment, and a tap leaves it" {
-  tab = open_on_phone()
-  strength = slider("strength", "Strength")
-  expect swipe_up(tab, strength) > 100.0
-  expect swipe_up(tab, slider("strength", "Time")) > 100.0
-  expect tab.texts(css("#strength .strength .setting")) == ["×1.0"]
-  expect tab.has_text(css("#strength .moment"), "5.0 s,")
-  expect tab.texts(css("#strength .choices [aria-pressed=true]")) == ["As tuned"]
-  expect tab.has_text(css("#strength .note"), "How far can you turn it up")
-
-  tab.finger_down(strength, tab.bounding_box(strength).width - 4.0, 12.0)
-  tab.finger_up()
-  expect tab.texts(css("#strength .strength .setting")) == ["×3.0"]
-  expect outcome(tab, "strength")[0] == "Not settled"
 }

@@ -7,6 +7,9 @@ pub const all_lessons = [present, accumulated, rate, pipe, strength, limits, cap
 // The gains of "As tuned". They aren't taken from the lessons, so that a slip there is noticed.
 pub const as_tuned = Tuning { present: 300, accumulated: 40, rate: 250 }
 
+// A slider's thumb is this many pixels wide.
+pub const thumb = 18.0
+
 // With a touch screen, the buttons are larger than they are for a mouse.
 pub fn open_on_phone(width: Int = 390) -> BrowserTab {
   tab = open_blank_tab()
@@ -55,3 +58,13 @@ pub fn hold(tab: BrowserTab, opening: Int) {
   tab.type("Hot water valve", "{opening}")
   tab.click("Let go and skip ahead")
 }
+
+pub fn play_button(figure: Str) -> Text { css("#{figure} .transport button") }
+
+// The step that a figure's time slider is at.
+pub fn moment(tab: BrowserTab, figure: Str) -> Int {
+  tab.value(slider(figure, "Time")).to_int() else panic("a slider holds a number")
+}
+
+// The workshop's present and accumulated gains, which are the two that its map picks.
+pub fn gains(tab: BrowserTab) -> List<Text> { tab.texts(css("#workshop .setting"))[..2] }

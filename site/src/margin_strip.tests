@@ -1,5 +1,5 @@
 import test_tabs { BrowserTab, css, open_tab }
-import ./helpers { choose, flip, outcome, slide }
+import ./helpers { choose, flip, outcome, slide, thumb }
 
 with test_tabs
 
@@ -94,8 +94,8 @@ test "each cell is under its notch, and nothing moves as the strength changes" {
     slide(tab, figure, "Strength", strength)
     slider = tab.bounding_box(css("#{figure} .strength input"))
     marked = tab.bounding_box(css("#{figure} .cells [aria-pressed=true]"))
-    thumb = slider.x + 9.0 + (slider.width - 18.0) * F64(strength - 2) / 28.0
-    expect (marked.x + marked.width / 2.0 - thumb).abs() < 1.0
+    notch = slider.x + thumb / 2.0 + (slider.width - thumb) * F64(strength - 2) / 28.0
+    expect (marked.x + marked.width / 2.0 - notch).abs() < 1.0
     expect tab.bounding_boxes(css("#{figure}, #{figure} .margin")).map(box => box.height) == heights
   }
 }

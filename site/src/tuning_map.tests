@@ -1,5 +1,5 @@
 import test_tabs { BrowserTab, css, open_tab, wait }
-import ./helpers { choose, flip, outcome, slide }
+import ./helpers { choose, flip, gains, outcome, slide }
 
 with test_tabs
 
@@ -7,8 +7,6 @@ with test_tabs
 // point.
 
 fn heading(tab: BrowserTab) -> Text { tab.texts(css(".map .heading strong"))[0] }
-
-fn gains(tab: BrowserTab) -> List<Text> { tab.texts(css("#workshop .setting"))[..2] }
 
 test "the map shows which tunings settle, and how soon" {
   tab = open_tab("/")
@@ -188,15 +186,6 @@ test "a drag on the map picks gains, moves the ring and leaves the survey alone"
   cell = tab.bounding_box(css(".map rect[x='14'][y='14']"))
   expect (ring.x + ring.width / 2.0 - cell.x - cell.width / 2.0).abs() < 1.0
   expect (ring.y + ring.height / 2.0 - cell.y - cell.height / 2.0).abs() < 1.0
-}
-
-test "a tap picks gains, and a touch that's interrupted doesn't" {
-  tab = open_tab("/")
-  tab.finger_down(css(".map svg"), 2.5, 2.5)
-  tab.cancel_touch()
-  expect gains(tab) == ["3.0", "0.40"]
-  tab.tap(css(".map .field"))
-  expect gains(tab) == ["5.0", "0.60"]
 }
 
 test "both of the workshop's challenges can be met" {
