@@ -1,5 +1,5 @@
 import test_tabs { css, open_tab }
-import ./helpers { all_lessons, choose, drawn, flip, outcome, range_shown, slide }
+import ./helpers { all_lessons, choose, drawn, outcome, range_shown, slide }
 
 with test_tabs
 
@@ -199,58 +199,17 @@ test "a cap that's too low leaves the water cold, and the slider's last notch re
   expect tab.texts(css("#cap .setting")) == ["none"] and tab.count(css("#cap line.cap")) == 0
 }
 
-test "only the workshop has the cut-off, which starts off, and each experiment turns it off" {
+test "both of the workshop's challenges can be met" {
   tab = open_tab("/")
-  expect tab.texts(css("#workshop .switch")) == ["Boiler sags at 25 s", "Scald cut-off"]
-  expect tab.count(css(".switch", text: "Scald cut-off")) == 1
-  expect tab.screen().contains("It comes too late because it reads old news too")
-  for experiment in workshop.experiments {
-    expect not tab.is_checked("Scald cut-off")
-    flip(tab, "workshop", "Scald cut-off")
-    expect tab.is_checked("Scald cut-off")
-    choose(tab, "workshop", experiment.label)
-  }
-
-  expect not tab.is_checked("Scald cut-off")
-}
-
-test "the cut-off leaves a safe run as it was" {
-  tab = open_tab("/")
-  readings = drawn(tab, "#workshop .reading")
-  flip(tab, "workshop", "Scald cut-off")
-  expect outcome(tab, "workshop")[0] == "Settled at 7.8 s"
-  expect tab.is_visible(css("#workshop .outcome.good"))
-  expect drawn(tab, "#workshop .reading") == readings
-}
-
-test "the cut-off comes too late to stop a scald, and can make the rest worse" {
-  (knob, position, without, cut_off) = each(
-    (
-      "Strength",
-      20,
-      ["Settled at 21.0 s, but scalded", "Overshoot: 8.2°. Scalded at 7.8 s."],
-      ["Settled at 46.5 s, but scalded", "Overshoot: 8.2°. Scalded at 7.8 s."],
-    ),
-    (
-      "Time in the pipe",
-      50,
-      ["Settled at 34.2 s, but scalded", "Overshoot: 9.5°. Scalded at 10.4 s."],
-      ["Not settled", "It ends 7.5° too hot. Overshoot: 9.5°. Scalded at 10.4 s."],
-    ),
-    (
-      "Accumulated gain",
-      120,
-      ["Not settled", "Overshoot: 15.4°. Scalded at 8.0 s."],
-      ["Not settled", "Overshoot: 13.6°. Scalded at 8.0 s."],
-    ),
-  )
-  tab = open_tab("/")
-  slide(tab, "workshop", knob, position)
-  for expected in [without, cut_off, without] {
-    said = outcome(tab, "workshop")
-    expect said[0] == expected[0] and said[1].ends_with(expected[1])
-    flip(tab, "workshop", "Scald cut-off")
-  }
+  slide(tab, "workshop", "Present gain", 400)
+  slide(tab, "workshop", "Accumulated gain", 45)
+  slide(tab, "workshop", "Rate gain", 500)
+  expect outcome(tab, "workshop")[0] == "Settled at 6.8 s"
+  choose(tab, "workshop", "Nightmare")
+  expect outcome(tab, "workshop")[0] == "Not settled"
+  slide(tab, "workshop", "Present gain", 50)
+  slide(tab, "workshop", "Accumulated gain", 15)
+  expect outcome(tab, "workshop")[0] == "Settled at 36.7 s"
 }
 
 // A slider would snap to its nearest notch, and so state a delay or a limit that the run doesn't

@@ -187,16 +187,3 @@ test "a drag on the map picks gains, moves the ring and leaves the survey alone"
   expect (ring.x + ring.width / 2.0 - cell.x - cell.width / 2.0).abs() < 1.0
   expect (ring.y + ring.height / 2.0 - cell.y - cell.height / 2.0).abs() < 1.0
 }
-
-test "both of the workshop's challenges can be met" {
-  tab = open_tab("/")
-  slide(tab, "workshop", "Present gain", 400)
-  slide(tab, "workshop", "Accumulated gain", 45)
-  slide(tab, "workshop", "Rate gain", 500)
-  expect outcome(tab, "workshop")[0] == "Settled at 6.8 s"
-  choose(tab, "workshop", "Nightmare")
-  expect outcome(tab, "workshop")[0] == "Not settled"
-  slide(tab, "workshop", "Present gain", 50)
-  slide(tab, "workshop", "Accumulated gain", 15)
-  expect outcome(tab, "workshop")[0] == "Settled at 36.7 s"
-}
