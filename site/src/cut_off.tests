@@ -74,6 +74,7 @@ test "the valve's chart shades just the steps that are cut off, and has a key wh
   tab = open_tab("/")
   flip(tab, "workshop", "Scald cut-off")
   expect shaded(tab).is_empty()
+  expect tab.texts(css("#workshop .valve .key")) == ["cut off", "still in the pipe"]
   slide(tab, "workshop", "Strength", 20)
   expect shaded(tab) == [(78.0, 110.0), (173.0, 198.0), (269.0, 282.0)]
   expect tab.texts(css("#workshop .valve .key")) == ["cut off", "still in the pipe"]

@@ -1,11 +1,43 @@
 import test_tabs { css, open_tab }
 import ./controller { Tuning }
-import ./helpers { choose, drawn, flip, outcome, range_shown, slide }
+import ./helpers { choose, drawn, flip, hold, outcome, range_shown, slide }
 import ./rig { Rig }
 import ./units { degree, percent }
 import ./valve { Valve }
 
 with test_tabs
+
+test "each figure has just its own parts" {
+  tab = open_tab("/")
+  before_workshop: List<Str> = [
+    "present", "accumulated", "rate", "pipe", "strength", "limits", "cap",
+  ]
+  for (part, figures) in [
+    (".rig", ["hand"] + before_workshop),
+    (".formula", before_workshop),
+    (".bars", ["pipe"]),
+    (".map", ["workshop"]),
+    (".margin", ["strength", "workshop"]),
+  ] {
+    expect tab.count(css(part)) == figures.size
+    for figure in figures { expect tab.count(css("#{figure} {part}")) == 1 }
+  }
+}
+
+test "on one and the same pipe, each figure draws its own dashed run" {
+  tab = open_tab("/")
+  tab.click("7.0 s")
+  hold(tab, 46)
+  expect outcome(tab, "hand")[0] == "Settled at 25.6 s"
+  for figure in ["pipe", "strength", "workshop"] { slide(tab, figure, "Time in the pipe", 70) }
+  expect tab.texts(css("#pipe .key.compared")) == ["with the 3 s pipe"]
+  expect tab.count(css("#strength .compared")) == 0
+  expect tab.texts(css("#workshop .key.compared")) == ["your last run by hand"]
+
+  slide(tab, "workshop", "Strength", 4)
+  expect drawn(tab, "#workshop path.compared") == drawn(tab, "#hand .reading")
+  expect outcome(tab, "workshop")[0] == "Settled at 19.9 s"
+}
 
 test "a slider leaves the experiment and its note, and coming back finds them" {
   tab = open_tab("/")

@@ -216,6 +216,26 @@ test "swipes up from the strength and the time keep the experiment, and a tap le
   expect outcome(tab, "strength")[0] == "Not settled"
 }
 
+test "a finger that rests on a slider moves it only by lifting, and not if it's interrupted" {
+  tab = open_on_phone()
+  strength = slider("strength", "Strength")
+  setting = css("#strength .strength .setting")
+  right = tab.bounding_box(strength).width - 4.0
+  before = shown(tab, lessons.strength)
+  expect tab.texts(setting) == ["×1.0"] and outcome(tab, "strength")[0] == "Settled at 7.8 s"
+  tab.finger_down(strength, right, 12.0)
+  expect shown(tab, lessons.strength) == before
+  tab.cancel_touch()
+  expect shown(tab, lessons.strength) == before
+
+  tab.finger_down(strength, right, 12.0)
+  expect shown(tab, lessons.strength) == before
+  tab.finger_up()
+  expect tab.texts(setting) == ["×3.0"]
+  expect outcome(tab, "strength")
+    == ["Not settled", "It ends 4.2° too hot. Overshoot: 11.2°. Scalded at 7.8 s."]
+}
+
 test "a tap or a sideways drag on the charts stops a replay, and picks the moment" {
   tab = open_tab("/")
   scrubber = css("#present .scrubber")
@@ -257,4 +277,14 @@ test "a tap on the map picks gains, and a touch that's interrupted doesn't" {
   expect gains(tab) == ["3.0", "0.40"]
   tab.tap(css(".map .field"))
   expect gains(tab) == ["5.0", "0.60"]
+}
+
+test "a finger that's dragged sideways across the map picks nothing, and a tap after it does" {
+  tab = open_on_phone()
+  map = css(".map .field")
+  swipe(tab, map, (220.0, 50.0), (60.0, 50.0))
+  expect gains(tab) == ["3.0", "0.40"]
+  tab.tap(map)
+  expect gains(tab) == ["5.0", "0.60"]
+  expect outcome(tab, "workshop")[0] == "Settled at 21.7 s, but scalded"
 }

@@ -24,6 +24,9 @@ pub fn outcome(tab: BrowserTab, figure: Str) -> List<Text> {
   tab.texts(css("#{figure} .outcome p"))
 }
 
+// The line that sums up a figure's margin.
+pub fn advice(tab: BrowserTab, figure: Str) -> Text { tab.texts(css("#{figure} .advice"))[0] }
+
 // The values along a path that a chart has drawn, in hundredths.
 pub fn drawn(tab: BrowserTab, selector: Str) -> List<Int> {
   path = tab.attribute(css(selector), "d") else panic("{selector} has no path")

@@ -1,9 +1,7 @@
-import test_tabs { BrowserTab, css, open_tab }
-import ./helpers { choose, flip, outcome, slide, thumb }
+import test_tabs { css, open_tab }
+import ./helpers { advice, choose, flip, outcome, slide, thumb }
 
 with test_tabs
-
-fn advice(tab: BrowserTab, figure: Str) -> Text { tab.texts(css("#{figure} .advice"))[0] }
 
 fn cell(figure: Str, strength: Int) -> Text { "#{figure} .cells button:nth-child({strength - 1})" }
 
@@ -41,6 +39,19 @@ test "the line follows the slider, the pipe and the experiments" {
   expect advice(tab, "strength") == "Safe from ×0.3 to ×0.4"
   choose(tab, "workshop", "Nightmare")
   expect advice(tab, "workshop") == "No strength is safe here"
+}
+
+// README.md gives this as its example.
+test "turned up until it scalds, she's sent to the last green cell, and it's safe" {
+  tab = open_tab("/")
+  choose(tab, "strength", "Turned up")
+  expect outcome(tab, "strength")[0] == "Settled at 21.0 s, but scalded"
+  expect advice(tab, "strength") == "Turn it down to ×1.4"
+  tab.click(css("#strength .cells button:has(.safe):has(+ button .scalded)"))
+  expect outcome(tab, "strength")
+    == ["Settled at 12.6 s", "It stays in the band from then on. Overshoot: 4.1°."]
+  expect advice(tab, "strength") == "Safe from ×0.3 to ×1.4"
+  expect tab.texts(css("#strength .formula b")) == ["4.2", "0.56", "3.5"]
 }
 
 test "picking a cell moves the slider and the mark, and gives the run that the cell showed" {

@@ -1,5 +1,5 @@
 import test_tabs { css, open_tab, wait }
-import ./helpers { choose, drawn, slide }
+import ./helpers { choose, drawn, hold, slide }
 
 with test_tabs
 
@@ -14,6 +14,14 @@ test "hot water fills the pipe one parcel a step, while the sensor knows nothing
   expect tab.count(css("#hand .jet[stroke='rgb(36 112 214)']")) == 5
   expect tab.texts(css("#hand dd")) == ["100% open", "3.0 s = 30 steps", "15.0°C"]
   expect tab.attribute(css("#hand .needle"), "transform") == "rotate(270)"
+}
+
+test "water at 38 degrees is pale, all along the pipe and in the spray" {
+  tab = open_tab("/")
+  tab.click("7.0 s")
+  hold(tab, 46)
+  expect tab.count(css("#hand .parcel[stroke='rgb(250 236 208)']")) == 70
+  expect tab.count(css("#hand .jet[stroke='rgb(250 236 208)']")) == 5
 }
 
 test "the spray turns hot in the very step that the sensor first stirs" {

@@ -1,5 +1,5 @@
 import test_tabs { css, open_tab, role, wait }
-import ./helpers { choose, moment, play_button, slide }
+import ./helpers { all_lessons, choose, moment, play_button, slide }
 
 with test_tabs
 
@@ -28,6 +28,20 @@ test "a replay starts from the beginning, runs at three times life speed, and st
   tab.click(play_button("present"))
   wait(1s)
   expect 24 <= moment(tab, "present") <= 30
+}
+
+test "a replay waits while its tab is hidden, and moves no other figure" {
+  tab = open_tab("/")
+  tab.click(play_button("rate"))
+  wait(2s)
+  tab.hide()
+  wait(30s)
+  tab.show()
+  wait(1s)
+  expect tab.name_of(play_button("rate")) == "Stop" and 80 <= moment(tab, "rate") <= 100
+  for lesson in all_lessons {
+    if lesson.id != "rate" { expect moment(tab, lesson.id) == 50 }
+  }
 }
 
 test "a replay goes on through a change of gain, and gives way to the time slider" {

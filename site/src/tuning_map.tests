@@ -1,5 +1,5 @@
 import test_tabs { BrowserTab, css, open_tab, wait }
-import ./helpers { choose, flip, gains, outcome, slide }
+import ./helpers { advice, choose, flip, gains, outcome, slide }
 
 with test_tabs
 
@@ -75,6 +75,17 @@ test "every square is run at her strength, and the ring and the gains stay where
   wait(1s)
   expect tab.texts(css("#workshop .strength .setting")) == ["×1.0"]
   expect heading(tab) == "Tunings that settle: 12 of 861, 2 safely"
+}
+
+test "the headline, the margin and the map all follow the pipe and the strength together" {
+  tab = open_tab("/")
+  slide(tab, "workshop", "Time in the pipe", 45)
+  slide(tab, "workshop", "Strength", 7)
+  wait(1s)
+  expect outcome(tab, "workshop")[0] == "Settled at 17.7 s"
+  expect advice(tab, "workshop") == "Safe from ×0.3 to ×0.8"
+  expect heading(tab) == "Tunings that settle: 171 of 861, 69 safely"
+  expect tab.count(css(".map .slash")) == 102
 }
 
 test "the map answers to the boiler's sag" {
