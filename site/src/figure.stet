@@ -6,7 +6,7 @@ import ./controller { Terms, steer }
 import ./cut_off
 import ./formula { Formula }
 import ./knobs { Knob, Settings }
-import ./lessons { Lesson }
+import ./lessons { DashedRun, Lesson }
 import ./margin_strip { MarginStrip }
 import ./outcome { Outcome }
 import ./picture { RigPicture }
@@ -29,11 +29,7 @@ pub view Figure(lesson: Lesson) {
     none
   }
 
-  live ghost = if lesson.extra == :map {
-    hand_run(@settings)
-  } else {
-    baseline_run(lesson, @settings)
-  }
+  live ghost = ghost_of(lesson.dashed_run, @settings)
 
   <figure id={lesson.id} class="bench" aria-label={lesson.title}>
     <div class="controls">
@@ -45,23 +41,21 @@ pub view Figure(lesson: Lesson) {
           } else {
             <KnobSlider knob={knob} settings={edit @settings}/>
           }
-          if knob == :strength {
+          // Each of the margin's cells stands under one of that slider's notches.
+          if lesson.parts.has(:margin) and knob == :strength {
             <MarginStrip settings={@settings} on.choose={@settings.set(knob, value)}/>
           }
         }
       </div>
       <Experiments lesson={lesson} settings={edit @settings}/>
-      if lesson.extra == :sweep {
+      if lesson.parts.has(:bars) {
         <Sweep settings={@settings} on.choose={@settings.rig.delay = value}/>
       }
-      if lesson.extra != :map { <Formula settings={@settings} shown={lesson.terms}/> }
+      if lesson.parts.has(:formula) { <Formula settings={@settings} shown={lesson.terms}/> }
     </div>
     <div class="display">
-      if lesson.extra == :map {
-        <TuningMap settings={edit @settings}/>
-      } else {
-        <RigPicture run={@steered.run} now={@now}/>
-      }
+      if lesson.parts.has(:picture) { <RigPicture run={@steered.run} now={@now}/> }
+      if lesson.parts.has(:map) { <TuningMap settings={edit @settings}/> }
       <Replay now={edit @now}>
         <TemperatureChart run={@steered.run} now={@now} ceiling={lesson.ceiling} ghost={@ghost}/>
         <ValveChart
@@ -80,16 +74,16 @@ pub view Figure(lesson: Lesson) {
   </figure>
 }
 
-fn hand_run(settings: Settings) -> Ghost? {
-  run = try attempts.latest_on(settings.rig)
-  Ghost { label: "your last run by hand", readings: run.readings }
-}
-
-fn baseline_run(lesson: Lesson, settings: Settings) -> Ghost? {
-  baseline = try lesson.baseline
-  other = baseline.of(settings)
-  if other == settings { return none }
-  Ghost { label: baseline.label, readings: steer(other.rig, other.tuning).run.readings }
+fn ghost_of(dashed_run: DashedRun, settings: Settings) -> Ghost? {
+  match dashed_run {
+    :nothing => none
+    :baseline(label, resets) => {
+      other = settings.with_defaults(resets)
+      if other == settings { return none }
+      Ghost { label, readings: steer(other.rig, other.tuning).run.readings }
+    }
+    :by_hand(label) => Ghost { label, readings: (try attempts.latest_on(settings.rig)).readings }
+  }
 }
 
 view KnobSlider(knob: Knob, edit settings: Settings) {

@@ -59,6 +59,13 @@ pub fn Settings.set(edit self, knob: Knob, position: Int) {
   }
 }
 
+pub fn Settings.with_defaults(self, knobs: [Knob]) -> Settings {
+  var settings = self
+  for knob in knobs { settings.set(knob, Settings {}.get(knob)) }
+
+  settings
+}
+
 // A knob's setting, in words.
 pub fn Settings.describe(self, knob: Knob) -> Text {
   position = @get(knob)

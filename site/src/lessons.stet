@@ -8,18 +8,24 @@ import ./valve { Valve }
 
 pub data Experiment { label: Text, settings: Settings, note: Text }
 
-// A second run that's drawn faintly for comparison, with these knobs put back to their defaults.
-pub data Baseline { label: Text, resets: List<Knob> }
+// What a figure may show, beyond the verdict, the charts and the line of terms that they all have.
+pub type Part =
+  // The rig, at the moment that's chosen.
+  | picture
+  // The controller, written out with its gains.
+  | formula
+  // These three show many runs at once: at every pipe, at every strength, and at every two gains.
+  | bars
+  | margin
+  | map
 
-pub fn Baseline.of(self, settings: Settings) -> Settings {
-  var baseline = settings
-  for knob in @resets { baseline.set(knob, Settings {}.get(knob)) }
-
-  baseline
-}
-
-// A view across many runs. The map takes the place of the rig's picture and the formula.
-pub type Extra = nothing | sweep | map
+// The run that's drawn as a dashed line, to compare hers with.
+pub type DashedRun =
+  | nothing
+  // The same controller and rig, but with these knobs put back to their defaults.
+  | baseline(label: Text, resets: List<Knob>)
+  // The last run that she finished by hand on the very same rig.
+  | by_hand(label: Text)
 
 pub data Lesson {
   id: Literal,
@@ -27,19 +33,23 @@ pub data Lesson {
   // The terms that have been introduced so far, in that order.
   terms: List<Term> = [:present, :accumulated, :rate],
   knobs: List<Knob>,
-  // The figure opens on the first of these.
-  experiments: List<Experiment>,
-  baseline: Baseline? = none,
-  extra: Extra = :nothing,
+  parts: List<Part>,
+  dashed_run: DashedRun,
   // The top of the temperature chart, in degrees.
   ceiling: Int = 57,
+  // The figure opens on the first of these.
+  experiments: List<Experiment>,
 }
+  // The margin is drawn under the strength's slider, so it needs that knob.
+  where knobs.has(:strength) or not parts.has(:margin)
 
 pub const present = Lesson {
   id: "present",
   title: "A controller that answers the present error",
   terms: [:present],
   knobs: [:present],
+  parts: [:picture, :formula],
+  dashed_run: :nothing,
   ceiling: 48,
   experiments: [
     Experiment {
@@ -65,7 +75,8 @@ pub const accumulated = Lesson {
   title: "A controller that also answers the accumulated error",
   terms: [:present, :accumulated],
   knobs: [:present, :accumulated],
-  baseline: Baseline { label: "without the accumulated term", resets: [:accumulated] },
+  parts: [:picture, :formula],
+  dashed_run: :baseline("without the accumulated term", resets: [:accumulated]),
   experiments: [
     Experiment {
       label: "Patient",
@@ -92,7 +103,8 @@ pub const rate = Lesson {
   id: "rate",
   title: "A controller that also answers the rate of change",
   knobs: [:present, :accumulated, :rate],
-  baseline: Baseline { label: "without the rate term", resets: [:rate] },
+  parts: [:picture, :formula],
+  dashed_run: :baseline("without the rate term", resets: [:rate]),
   ceiling: 48,
   experiments: [
     Experiment {
@@ -117,8 +129,8 @@ pub const pipe = Lesson {
   id: "pipe",
   title: "The same controller on a longer pipe",
   knobs: [:delay],
-  baseline: Baseline { label: "with the 3 s pipe", resets: [:delay] },
-  extra: :sweep,
+  parts: [:picture, :formula, :bars],
+  dashed_run: :baseline("with the 3 s pipe", resets: [:delay]),
   ceiling: 58,
   experiments: [
     Experiment {
@@ -143,7 +155,8 @@ pub const strength = Lesson {
   id: "strength",
   title: "The same controller, turned up or down",
   knobs: [:strength, :delay],
-  baseline: Baseline { label: "at ×1.0", resets: [:strength] },
+  parts: [:picture, :formula, :margin],
+  dashed_run: :baseline("at ×1.0", resets: [:strength]),
   experiments: [
     Experiment {
       label: "As tuned",
@@ -174,7 +187,8 @@ pub const limits = Lesson {
   id: "limits",
   title: "The same controller with a limited valve",
   knobs: [:widest, :stroke],
-  baseline: Baseline { label: "with a perfect valve", resets: [:widest, :stroke] },
+  parts: [:picture, :formula],
+  dashed_run: :baseline("with a perfect valve", resets: [:widest, :stroke]),
   experiments: [
     Experiment {
       label: "Perfect",
@@ -198,7 +212,8 @@ pub const cap = Lesson {
   id: "cap",
   title: "A cap on the accumulated term, with a valve that takes 20 seconds to open",
   knobs: [:cap, :sag],
-  baseline: Baseline { label: "with no cap", resets: [:cap] },
+  parts: [:picture, :formula],
+  dashed_run: :baseline("with no cap", resets: [:cap]),
   experiments: [
     Experiment {
       label: "No cap",
@@ -233,7 +248,8 @@ pub const workshop = Lesson {
   id: "workshop",
   title: "Every setting, with a map of the gains that settle",
   knobs: [:present, :accumulated, :rate, :cap, :delay, :widest, :stroke, :sag, :cut_off, :strength],
-  extra: :map,
+  parts: [:margin, :map],
+  dashed_run: :by_hand("your last run by hand"),
   experiments: [
     Experiment {
       label: "As tuned",
