@@ -1,10 +1,11 @@
 // The charts of a run. Their lines are in an SVG that stretches to fit, and their labels are HTML,
 // so that text keeps its size on any screen.
-import ./cut_off { Stretch }
+import ./controller { Tuning }
+import ./cut_off
 import ./plot { Scale, across, hundredths, hundredths_open }
 import ./rig { sag_step }
 import ./run { Run }
-import ./units { Opening, Temperature, fully_open, last_step, steps_per_second }
+import ./units { Temperature, fully_open, last_step, steps_per_second }
 import ./verdict { band_high, band_low, scald_limit, target }
 
 // Another run to compare with, which is drawn as a dashed line.
@@ -67,13 +68,13 @@ pub view TemperatureChart(run: Run, now: Int, ceiling: Int, ghost: Ghost? = none
 }
 
 // The valve's opening, with `children` drawn behind it. The shaded stretch before the cursor is the
-// part whose water is still in the pipe. `cut_offs` is none if there's no cut-off to give a key to.
+// part whose water is still in the pipe. `tuning` gives the cap and the cut-off, and a run by hand
+// has neither. The cut-off has its key whenever it's switched on, even if it never acts.
 pub view ValveChart(
   run: Run,
   now: Int,
   scale: Scale,
-  cap: Opening? = none,
-  cut_offs: List<Stretch>? = none,
+  tuning: Tuning = Tuning {},
   children: view(),
 ) {
   live sent = max(now - run.rig.delay, 0)
@@ -81,11 +82,11 @@ pub view ValveChart(
   live widest = run.rig.valve.widest
 
   <div class="chart valve">
-    <p class="title" class.crowded={cut_offs is not none}>
+    <p class="title" class.crowded={tuning.has_cut_off}>
       <strong>"Valve"<span class="wide-only">" opening"</span></strong>
-      if cap is not none { <span class="key limit cap">"cap"</span> }
+      if tuning.cap is not none { <span class="key limit cap">"cap"</span> }
       if @widest < fully_open { <span class="key limit widest">"limit"</span> }
-      if cut_offs is not none { <span class="key cut-off">"cut off"</span> }
+      if tuning.has_cut_off { <span class="key cut-off">"cut off"</span> }
       <span class="key in-pipe">"still in the pipe"</span>
     </p>
     <div class="plot">
@@ -103,12 +104,12 @@ pub view ValveChart(
           width={max(now, 0) - @sent}
           height={scale.high - scale.low}
         />
-        if cut_offs is some(stretches) { <CutOffs stretches={stretches} scale={scale}/> }
+        if tuning.has_cut_off { <CutOffs run={run} tuning={tuning} scale={scale}/> }
         children()
         if @widest < fully_open {
           <Rule class="limit widest" value={hundredths_open(@widest)}/>
         }
-        if cap is some(level) { <Rule class="limit cap" value={hundredths_open(level)}/> }
+        if tuning.cap is some(level) { <Rule class="limit cap" value={hundredths_open(level)}/> }
         <path class="opening" d={plot.line(run.openings.map(opening => hundredths_open(opening)))}/>
       </svg>
       for tick in @ticks {
@@ -120,9 +121,11 @@ pub view ValveChart(
 }
 
 // Each step is shaded for half a step on either side, so that a lone one has a width too.
-view CutOffs(stretches: List<Stretch>, scale: Scale) {
+view CutOffs(run: Run, tuning: Tuning, scale: Scale) {
+  live stretches = cut_off.stretches(tuning, run)
+
   <g class="cut-offs">
-    for stretch in stretches {
+    for stretch in @stretches {
       <rect
         class="cut-off"
         x={F64(stretch.first) - 0.5}

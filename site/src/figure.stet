@@ -3,7 +3,6 @@ import ./attempts
 import ./bands { Side, Term }
 import ./charts { Ghost, TemperatureChart, TimeAxis, ValveChart }
 import ./controller { Terms, steer }
-import ./cut_off
 import ./formula { Formula }
 import ./knobs { Knob, Settings }
 import ./lessons { DashedRun, Lesson }
@@ -23,11 +22,6 @@ pub view Figure(lesson: Lesson) {
   var now: Step = 5 * steps_per_second
   live steered = steer(@settings.rig, @settings.tuning)
   live valve_scale = bands.scale(@steered.terms)
-  live cut_offs = if @settings.tuning.has_cut_off {
-    some(cut_off.stretches(@settings.tuning, @steered.run))
-  } else {
-    none
-  }
 
   live ghost = ghost_of(lesson.dashed_run, @settings)
 
@@ -58,13 +52,7 @@ pub view Figure(lesson: Lesson) {
       if lesson.parts.has(:map) { <TuningMap settings={edit @settings}/> }
       <Replay now={edit @now}>
         <TemperatureChart run={@steered.run} now={@now} ceiling={lesson.ceiling} ghost={@ghost}/>
-        <ValveChart
-          run={@steered.run}
-          now={@now}
-          scale={@valve_scale}
-          cap={@settings.tuning.cap}
-          cut_offs={@cut_offs}
-        >
+        <ValveChart run={@steered.run} now={@now} scale={@valve_scale} tuning={@settings.tuning}>
           for term in lesson.terms { <Band term={term} history={@steered.terms}/> }
         </ValveChart>
         <TimeAxis/>
