@@ -4,41 +4,83 @@ import browser
 // Chromium lets a finger slip this many pixels before it decides whether to scroll.
 const longest_slip = 15.0
 
-data Landing { id: Int, x: F64, y: F64 }
+// Which finger it is, and where in the window.
+data Contact { id: Int, x: F64, y: F64 }
 
 // The latest finger to land on a control, until it lifts or the browser takes it over to scroll.
-pub type Finger { landing: Landing?, may_be_tap: Bool, pub readonly is_dragging: Bool }
+type Finger =
+  | away
+  // If it lifts now, that's a tap.
+  | resting(landing: Contact)
+  // It has gone up or down, or it stopped a coasting page. So it's no tap, but it may yet drag.
+  | scrolling(landing: Contact)
+  | dragging(landing: Contact)
 
-pub const away = Finger { landing: none, may_be_tap: false, is_dragging: false }
+// Follows the finger on one control. `on.pick` hears each tap, and each move of a sideways drag,
+// with how far across the control it is, from 0 at the left edge to 1 at the right. A pen or a
+// mouse counts as a finger too, unless `is_touch_only` leaves those to the caller.
+pub helper watcher(is_touch_only: Bool = false, on.pick: F64) {
+  var finger = Finger.away
+  pub live is_dragging = @finger is :dragging(_)
 
-pub fn landed(event: PointerEvent) -> Finger {
-  landing = Landing { id: event.id, x: event.client_x, y: event.client_y }
-  Finger { landing, may_be_tap: true, is_dragging: false }
+  // Call this from the control's `on.mount`.
+  pub fn watch(control: HTMLElement) {
+    control.on_pointerdown(event => {
+      if is_touch_only and event.pointer_type != "touch" { return }
+      @finger = :resting(contact_of(event))
+
+      // This keeps its moves and its lift coming here, even once it's off the control. The browser
+      // refuses only a pointer that isn't there to follow.
+      control.set_pointer_capture(event.pointer_id) catch _ {}
+    })
+
+    control.on_pointermove(event => if @finger.move(contact_of(event)) { pick(control, event) })
+    control.on_pointerup(event => if @finger.lift(contact_of(event)) { pick(control, event) })
+    control.on_pointercancel(_ => @finger = :away)
+
+    // A finger that lands on a page that's still coasting is there to stop it. The only sign of
+    // that is that the browser won't let its touchstart be canceled.
+    control.on_touchstart(event => if not event.cancelable { @finger.rule_out_tap() })
+  }
+
+  fn pick(control: HTMLElement, event: browser.PointerEvent) {
+    box = control.get_bounding_client_rect()
+    on.pick((event.client_x - box.left) / box.width)
+  }
 }
 
-// A finger that lands on a page that's still coasting is there to stop it. The only sign of that is
-// that the browser won't let its touchstart be canceled.
-pub fn Finger.start_touch(edit self, touchstart: EventHandle) {
-  if browser.event_of(touchstart)?.cancelable == false { @may_be_tap = false }
+fn contact_of(event: browser.PointerEvent) -> Contact {
+  Contact { id: event.pointer_id, x: event.client_x, y: event.client_y }
+}
+
+// Where it landed, if it's the finger that makes this contact.
+fn Finger.landing_of(self, contact: Contact) -> Contact? {
+  match self {
+    :resting(landing) | :scrolling(landing) | :dragging(landing) if landing.id == contact.id =>
+      landing
+    else => none
+  }
+}
+
+fn Finger.rule_out_tap(edit self) {
+  if self is :resting(landing) { self = :scrolling(landing) }
 }
 
 // Returns whether this move is part of a sideways drag.
-pub fn Finger.move(edit self, event: PointerEvent) -> Bool {
-  landing = @landing else return false
-  if event.id != landing.id { return false }
-  (across, along) = ((event.client_x - landing.x).abs(), (event.client_y - landing.y).abs())
+fn Finger.move(edit self, to: Contact) -> Bool {
+  landing = @landing_of(to) else return false
+  (across, along) = ((to.x - landing.x).abs(), (to.y - landing.y).abs())
   if max(across, along) > longest_slip {
-    @may_be_tap = false
-    if across > along { @is_dragging = true }
+    if across > along { self = :dragging(landing) } else { @rule_out_tap() }
   }
 
-  @is_dragging
+  self is :dragging(_)
 }
 
 // Returns whether that was a tap.
-pub fn Finger.lift(edit self, event: PointerEvent) -> Bool {
-  if @landing?.id != event.id { return false }
-  was_tap = @may_be_tap
-  self = away
+fn Finger.lift(edit self, from: Contact) -> Bool {
+  if @landing_of(from) is none { return false }
+  was_tap = self is :resting(_)
+  self = :away
   was_tap
 }

@@ -1,4 +1,5 @@
 // Ways to move through a run that's already been worked out.
+import browser
 import icons { Icon }
 import ./finger
 import ./slider { Slider }
@@ -14,7 +15,7 @@ const longest_frame_ms = 250.0
 // below them.
 pub view Replay(edit now: Step, children: view()) {
   var is_playing = false
-  var touch = finger.away
+  live watcher = finger.watcher(is_touch_only: true, on.pick: go_to(step_at(value)))
 
   task play {
     run while @is_playing
@@ -35,6 +36,11 @@ pub view Replay(edit now: Step, children: view()) {
     @now = step
   }
 
+  // A mouse or a pen picks the moment at once. A finger may be scrolling, so it's the watcher's.
+  fn point(event: PointerEvent) {
+    if not event.touch { go_to(step_at(event.x / event.width)) }
+  }
+
   fn toggle() {
     if not @is_playing { @now = 0 }
     @is_playing = not @is_playing
@@ -44,16 +50,9 @@ pub view Replay(edit now: Step, children: view()) {
     children()
     <div
       class="scrubber"
-      on.pointerdown={
-        if event.touch { @touch = finger.landed(event) } else { go_to(step_under(event)) }
-      }
-      on.pointermove={
-        is_picking = if event.touch { @touch.move(event) } else { not @is_playing }
-        if is_picking { go_to(step_under(event)) }
-      }
-      on.pointerup={if @touch.lift(event) { go_to(step_under(event)) }}
-      on.pointercancel={@touch = finger.away}
-      on.touchstart={@touch.start_touch(event.handle)}
+      on.mount={@watcher.watch(element)}
+      on.pointerdown={point(event)}
+      on.pointermove={if not @is_playing { point(event) }}
     ></div>
   </div>
   <div class="transport">
@@ -76,6 +75,7 @@ pub view Replay(edit now: Step, children: view()) {
   </div>
 }
 
-fn step_under(event: PointerEvent) -> Step {
-  (event.x / event.width * F64(last_step)).round().to_int_clamped(0, last_step)
+// The step that's this share of the way across the charts.
+fn step_at(share: F64) -> Step {
+  (share * F64(last_step)).round().to_int_clamped(0, last_step)
 }

@@ -1,37 +1,42 @@
+import browser
 import ./finger
+
+// A touch lasts from touchstart to touchend. That outlasts the finger's tap or drag, since the
+// browser may go on moving the thumb while it scrolls.
+type Touch =
+  | untouched
+  | touched
+  // The browser has moved the thumb here, and the move is being held back.
+  | holding(position: Int)
 
 // The browser's slider, except that a finger can scroll the page from it. The browser moves the
 // thumb as soon as it's touched, so that move is held back until it proves to be a tap or a drag.
 pub view Slider(position: Int, on.slide: Int, ...input) {
-  var touch = finger.away
-  var held: Int? = none
+  var touch = Touch.untouched
+  live watcher = finger.watcher(on.pick: release())
 
-  // This outlasts `touch`, since the browser may go on moving the thumb while it scrolls.
-  var is_touched = false
-
-  fn release_held() {
-    if @held.take() is some(asked) { on.slide(asked) }
+  fn ask_for(asked: Int) {
+    if @touch == :untouched or @watcher.is_dragging {
+      on.slide(asked)
+    } else {
+      @touch = :holding(asked)
+    }
   }
 
-  fn end_touch() {
-    @is_touched = false
-    @held = none
+  fn release() {
+    :holding(asked) = @touch else return
+    @touch = :touched
+    on.slide(asked)
   }
 
   <input
     type="range"
     ...
     value={position}
-    on.input={if @is_touched and not @touch.is_dragging { @held = value } else { on.slide(value) }}
-    on.pointerdown={@touch = finger.landed(event)}
-    on.pointermove={if @touch.move(event) { release_held() }}
-    on.pointerup={if @touch.lift(event) { release_held() }}
-    on.pointercancel={@touch = finger.away}
-    on.touchstart={
-      @is_touched = true
-      @touch.start_touch(event.handle)
-    }
-    on.touchend={end_touch()}
-    on.touchcancel={end_touch()}
+    on.mount={@watcher.watch(element)}
+    on.input={ask_for(value)}
+    on.touchstart={if @touch == :untouched { @touch = :touched }}
+    on.touchend={@touch = :untouched}
+    on.touchcancel={@touch = :untouched}
   />
 }

@@ -9,7 +9,7 @@ const columns_per_frame = 3
 
 pub view TuningMap(edit settings: Settings) {
   var map = Survey()
-  var is_dragging = false
+  var is_button_down = false
   live conditions = survey.conditions(@settings)
 
   // The columns from this one on are left from earlier settings, and are drawn in gray.
@@ -33,15 +33,17 @@ pub view TuningMap(edit settings: Settings) {
 
   <div class="map">
     <Heading tally={@map.tally(@conditions)}/>
-    // The sliders do the same job for the keyboard.
+    // A mouse can drag the ring, but a finger can't, since a drag up the map would look just like a
+    // scroll. So there's no need for finger.stet: a finger picks only by the browser's own click,
+    // which never follows a drag or a scroll. The sliders do the same job for the keyboard.
     <div
       class="field"
       role="presentation"
       on.click={pick(event)}
-      on.pointerdown={@is_dragging = event.button == 0 and not event.touch}
-      on.pointermove={if @is_dragging { pick(event) }}
-      on.pointerup={@is_dragging = false}
-      on.pointercancel={@is_dragging = false}
+      on.pointerdown={@is_button_down = event.button == 0 and not event.touch}
+      on.pointermove={if @is_button_down { pick(event) }}
+      on.pointerup={@is_button_down = false}
+      on.pointercancel={@is_button_down = false}
     >
       <svg
         viewBox="0 0 {column_count} {row_count}"
