@@ -2,6 +2,7 @@
 import icons { Icon }
 import ./attempts { Attempts }
 import ./charts { TemperatureChart, TimeAxis, ValveChart }
+import ./frames
 import ./outcome { Outcome }
 import ./picture { RigPicture }
 import ./plot { Scale }
@@ -12,9 +13,6 @@ import ./units { percent, steps_per_second }
 import ./words
 
 const step_ms = 1000.0 / F64(steps_per_second)
-
-// A hidden tab gets no frames, so a long gap between two counts as only this much.
-const longest_frame_ms = 250.0
 
 pub table Pipe | delay: Delay | in_words: Str {
   short        | 5            | "half a second"
@@ -37,16 +35,17 @@ live now = @run.size() - 1
 task flow {
   run while @is_flowing
 
-  var last_frame = await Window.next_frame(), owed_ms = 0.0
-  while not @run.is_over() {
-    frame = await Window.next_frame()
-    owed_ms += min(frame - last_frame, longest_frame_ms)
-    last_frame = frame
-    while owed_ms >= step_ms and not @run.is_over() {
-      take_step()
-      owed_ms -= step_ms
-    }
-  }
+  var owed_ms = 0.0
+  await frames.run_until(
+    () => @run.is_over(),
+    elapsed_ms => {
+      owed_ms += elapsed_ms
+      while owed_ms >= step_ms and not @run.is_over() {
+        take_step()
+        owed_ms -= step_ms
+      }
+    },
+  )
 
   @is_flowing = false
 }

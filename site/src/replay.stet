@@ -2,6 +2,7 @@
 import browser
 import icons { Icon }
 import ./finger
+import ./frames
 import ./slider { Slider }
 import ./units { Step, last_step, steps_per_second }
 import ./words
@@ -9,7 +10,6 @@ import ./words
 // A replay runs this many times faster than life.
 pub const speed = 3
 const steps_per_ms = F64(speed * steps_per_second) / 1000.0
-const longest_frame_ms = 250.0
 
 // `children` are the charts. Pointing at them moves `now`, and so do the button and the slider
 // below them.
@@ -20,13 +20,14 @@ pub view Replay(edit now: Step, children: view()) {
   task play {
     run while @is_playing
 
-    var last_frame = await Window.next_frame(), position = F64(@now)
-    while @now < last_step {
-      frame = await Window.next_frame()
-      position += min(frame - last_frame, longest_frame_ms) * steps_per_ms
-      last_frame = frame
-      @now = position.to_int_clamped(0, last_step)
-    }
+    var position = F64(@now)
+    await frames.run_until(
+      () => @now == last_step,
+      elapsed_ms => {
+        position += elapsed_ms * steps_per_ms
+        @now = position.to_int_clamped(0, last_step)
+      },
+    )
 
     @is_playing = false
   }
