@@ -91,7 +91,7 @@ Six parts of the page show "settled" or "safe". The answer that each is given to
 | The chart's mark | There is one just when the run settles, and it's at that step. (`plot.stet`) |
 | The list of runs | It has the last four, newest first, each with its own number, pipe and headline. (`logbook.stet`) |
 | The bars | There's one for each notch of the pipe's slider. It's safe, settled but scalded, or not settled, just as the run is with that pipe and the figure's other settings. Its peak is that run's overshoot. (`bars.stet`) |
-| The map | A cell is shaded just when the run with its two gains, and every other setting as the reader has it, settles. Its shade is the first of 10, 20, 35 and 50 s by which that run has settled, and it's marked as safe just when the run is. Cells left from earlier settings never pass as current, and the counts of settled and safe cells are given only once all are current. (`survey.stet`) |
+| The map | A cell is shaded just when the run with its two gains, and every other setting as the reader has it, settles. Its shade is the first of 10, 20, 35 and 50 s by which that run has settled, and it's marked as safe just when the run is. Cells left from earlier settings never pass as current, and the counts of settled and safe cells are given only once all are current. (`map.stet`) |
 | The margin | There's a cell for each strength from ×0.2 to ×3.0, which is true of the run with that strength and her other settings. The advice is the whole safe stretch around hers, or else the nearest safe strength, the lower on a tie, or else that there's none. Every strength that it shows as safe, or advises, gives a safe run. (`margin.stet`) |
 
 These are proved too.
@@ -140,7 +140,7 @@ The proofs cover the numbers and the verdicts. They don't cover drawing them on 
   another.
 - That four kinds of swipe change nothing, from every controller's slider and each other kind of
   control, and that a tap, a drag, the keyboard and the mouse still set each slider. Touch is
-  emulated, and no real phone has been tried. (`touch.tests`, test/coasting.py)
+  emulated, and no real phone has been tried. (`finger.tests`, test/coasting.py)
 - That the margins' cells, the bars and their keys have the right pattern and hue in the light, dark
   and two contrast themes, and that a contrast theme keeps each mark's paint and each slider's track.
   The contrast themes are emulated too. (test/contrast.py)
@@ -179,9 +179,9 @@ Chromium themselves, since a page test can't turn on a contrast theme or leave t
 | | |
 |-|-|
 | The rules | `units`, `valve`, `rig`, `run`, `controller`, `verdict` |
-| What's worked out for show | `bands`, `plot`, `cut_off`, `pipework`, `survey`, `bars`, `margin`, `summary`, `logbook`, `words` |
+| What's worked out for show | `bands`, `plot`, `cut_off`, `pipework`, `map`, `bars`, `margin`, `summary`, `logbook`, `words` |
 | The essay | `app`, `essay`, `lessons`, `knobs` |
-| The figures | `hand`, `attempts`, `figure`, `picture`, `charts`, `replay`, `working`, `formula`, `outcome`, `sweep`, `tuning_map`, `margin_strip`, `safety_key`, `slider`, `finger` |
+| The figures | `hand`, `attempts`, `figure`, `picture`, `charts`, `replay`, `working`, `formula`, `outcome`, `bars_view`, `map_view`, `margin_view`, `safety_key`, `slider`, `finger` |
 
 It uses Stet's look, icons and tooltips, and the browser's own sliders. Of Stet's other parts, it
 leaves widgets/range_slider since each slider has one thumb, widgets/tabs since the experiments are

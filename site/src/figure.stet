@@ -1,19 +1,19 @@
 // A figure in which a controller works the valve, and the reader adjusts the controller.
 import ./attempts
 import ./bands { Side, Term }
+import ./bars_view { BarsView }
 import ./charts { Ghost, TemperatureChart, TimeAxis, ValveChart }
 import ./controller { Terms, steer }
 import ./formula { Formula }
 import ./knobs { Knob, Settings }
 import ./lessons { DashedRun, Lesson }
-import ./margin_strip { MarginStrip }
+import ./map_view { MapView }
+import ./margin_view { MarginView }
 import ./outcome { Outcome }
 import ./picture { RigPicture }
 import ./replay { Replay }
 import ./slider { Slider }
 import ./summary { summarize }
-import ./sweep { Sweep }
-import ./tuning_map { TuningMap }
 import ./units { Step, steps_per_second }
 import ./working { Working }
 
@@ -37,19 +37,19 @@ pub view Figure(lesson: Lesson) {
           }
           // Each of the margin's cells stands under one of that slider's notches.
           if lesson.parts.has(:margin) and knob == :strength {
-            <MarginStrip settings={@settings} on.choose={@settings.set(knob, value)}/>
+            <MarginView settings={@settings} on.choose={@settings.set(knob, value)}/>
           }
         }
       </div>
       <Experiments lesson={lesson} settings={edit @settings}/>
       if lesson.parts.has(:bars) {
-        <Sweep settings={@settings} on.choose={@settings.rig.delay = value}/>
+        <BarsView settings={@settings} on.choose={@settings.rig.delay = value}/>
       }
       if lesson.parts.has(:formula) { <Formula settings={@settings} shown={lesson.terms}/> }
     </div>
     <div class="display">
       if lesson.parts.has(:picture) { <RigPicture run={@steered.run} now={@now}/> }
-      if lesson.parts.has(:map) { <TuningMap settings={edit @settings}/> }
+      if lesson.parts.has(:map) { <MapView settings={edit @settings}/> }
       <Replay now={edit @now}>
         <TemperatureChart run={@steered.run} now={@now} ceiling={lesson.ceiling} ghost={@ghost}/>
         <ValveChart run={@steered.run} now={@now} scale={@valve_scale} tuning={@settings.tuning}>

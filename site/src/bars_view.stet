@@ -10,7 +10,7 @@ import ./words
 // An overshoot of this much fills the chart's height.
 const tallest = 20 * degree
 
-pub view Sweep(settings: Settings, on.choose: Delay) {
+pub view BarsView(settings: Settings, on.choose: Delay) {
   live chosen = settings.rig.delay
 
   // The bars don't depend on the pipe that's chosen, so dragging its slider doesn't redo them.

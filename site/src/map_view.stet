@@ -1,26 +1,26 @@
 // A map of which gains settle and which are safe, on which the reader can pick a tuning.
 import ./knobs { Settings }
-import ./survey { Pace, Shade, Survey, Tally, column_count, gain_per_column, gain_per_row }
-import ./survey { row_count }
+import ./map { Pace, Shade, Survey, Tally, column_count, gain_per_column, gain_per_row }
+import ./map { row_count }
 import ./verdict { Safety }
 
 // The survey is spread over several frames, so that a slider stays smooth while it's dragged.
 const columns_per_frame = 3
 
-pub view TuningMap(edit settings: Settings) {
-  var map = Survey()
+pub view MapView(edit settings: Settings) {
+  var survey = Survey()
   var is_button_down = false
-  live conditions = survey.conditions(@settings)
+  live conditions = map.conditions(@settings)
 
   // The columns from this one on are left from earlier settings, and are drawn in gray.
-  live fresh = @map.fresh(@conditions)
+  live fresh = @survey.fresh(@conditions)
 
   task resurvey {
     restart on @conditions
 
     while @fresh < column_count {
       index = @fresh
-      @map.advance(@conditions)
+      @survey.advance(@conditions)
       if index % columns_per_frame == 0 { _ = await Window.next_frame() }
     }
   }
@@ -28,11 +28,11 @@ pub view TuningMap(edit settings: Settings) {
   fn pick(event: PointerEvent) {
     column = (event.x / event.width * F64(column_count)).floor().to_int_clamped(0, column_count - 1)
     from_top = (event.y / event.height * F64(row_count)).floor().to_int_clamped(0, row_count - 1)
-    @settings = survey.at_cell(@settings, column, row_count - 1 - from_top)
+    @settings = map.at_cell(@settings, column, row_count - 1 - from_top)
   }
 
   <div class="map">
-    <Heading tally={@map.tally(@conditions)}/>
+    <Heading tally={@survey.tally(@conditions)}/>
     // A mouse can drag the ring, but a finger can't, since a drag up the map would look just like a
     // scroll. So there's no need for finger.stet: a finger picks only by the browser's own click,
     // which never follows a drag or a scroll. The sliders do the same job for the keyboard.
@@ -51,7 +51,7 @@ pub view TuningMap(edit settings: Settings) {
         role="img"
         aria-label="Which gains settle, and which are safe"
       >
-        for index, shades in @map.columns key index {
+        for index, shades in @survey.columns key index {
           <Column index={index} shades={shades} is_stale={index >= @fresh}/>
         }
       </svg>

@@ -5,7 +5,7 @@ import ./margin { Margin }
 import ./safety_key { SafetyKey }
 import ./words
 
-pub view MarginStrip(settings: Settings, on.choose: Strength) {
+pub view MarginView(settings: Settings, on.choose: Strength) {
   live hers = settings.tuning.strength
 
   // The cells don't depend on her strength, so dragging its slider doesn't redo them. Any other
