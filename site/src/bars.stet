@@ -20,6 +20,13 @@ fn bar(settings: Settings, delay: Delay) -> Bar {
   Bar { delay, peak: target + overshoot(run.readings), safety: safety(run) }
 }
 
+// What the bars depend on, which is every setting but the pipe.
+pub fn conditions(settings: Settings) -> Settings {
+  claim every it: Bar { it.is_true_of(result) == it.is_true_of(settings) }
+
+  Settings { ..settings, rig: Rig { ..settings.rig, delay: Knob.delay.low } }
+}
+
 // One bar for each half second from 1 s to 8 s, which are the notches of the pipe's slider.
 pub fn at_every_length(settings: Settings) -> List<Bar> {
   claim never panics

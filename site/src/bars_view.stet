@@ -1,7 +1,6 @@
 // A small bar chart of how much one tuning overshoots at every length of pipe.
 import ./bars
 import ./knobs { Knob, Settings }
-import ./rig { Delay, Rig }
 import ./safety_key { SafetyKey }
 import ./units { degree }
 import ./verdict { target }
@@ -10,11 +9,11 @@ import ./words
 // An overshoot of this much fills the chart's height.
 const tallest = 20 * degree
 
-pub view BarsView(settings: Settings, on.choose: Delay) {
-  live chosen = settings.rig.delay
+pub view BarsView(edit settings: Settings) {
+  live chosen = @settings.rig.delay
 
   // The bars don't depend on the pipe that's chosen, so dragging its slider doesn't redo them.
-  live conditions = Settings { ..settings, rig: Rig { ..settings.rig, delay: Knob.delay.low } }
+  live conditions = bars.conditions(@settings)
   live all = bars.at_every_length(@conditions)
 
   <div class="sweep" role="group" aria-label="Overshoot at each pipe length">
@@ -27,7 +26,7 @@ pub view BarsView(settings: Settings, on.choose: Delay) {
           tabindex="-1"
           aria-pressed={bar.delay == @chosen}
           aria-label="{words.seconds(bar.delay)}: {words.off_target(bar.peak)}, {bar.safety.label}"
-          on.click={on.choose(bar.delay)}
+          on.click={@settings.set(:delay, bar.delay)}
         >
           <span
             class="bar swatch {bar.safety.name}"

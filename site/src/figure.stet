@@ -22,7 +22,6 @@ pub view Figure(lesson: Lesson) {
   var now: Step = 5 * steps_per_second
   live steered = steer(@settings.rig, @settings.tuning)
   live valve_scale = bands.scale(@steered.terms)
-
   live ghost = ghost_of(lesson.dashed_run, @settings)
 
   <figure id={lesson.id} class="bench" aria-label={lesson.title}>
@@ -37,14 +36,12 @@ pub view Figure(lesson: Lesson) {
           }
           // Each of the margin's cells stands under one of that slider's notches.
           if lesson.parts.has(:margin) and knob == :strength {
-            <MarginView settings={@settings} on.choose={@settings.set(knob, value)}/>
+            <MarginView settings={edit @settings}/>
           }
         }
       </div>
       <Experiments lesson={lesson} settings={edit @settings}/>
-      if lesson.parts.has(:bars) {
-        <BarsView settings={@settings} on.choose={@settings.rig.delay = value}/>
-      }
+      if lesson.parts.has(:bars) { <BarsView settings={edit @settings}/> }
       if lesson.parts.has(:formula) { <Formula settings={@settings} shown={lesson.terms}/> }
     </div>
     <div class="display">

@@ -4,7 +4,7 @@ import ./controller { Tuning, steer }
 import ./knobs { Knob, Settings }
 import ./run { Run }
 import ./units { Step, steps_per_second }
-import ./verdict { Verdict, is_safe, judge, safety, settles, settles_at }
+import ./verdict { Safety, Verdict, judge, safety, settles, settles_at }
 
 pub const gain_per_column = 3
 pub const gain_per_row = 50
@@ -44,14 +44,14 @@ fn pace(verdict: Verdict) -> Pace? {
   Pace.all.first_where(pace => step <= pace.within_seconds * steps_per_second)
 }
 
-// How a cell is drawn if its run settles. One that isn't safe has scalded.
-pub data Shade { pace: Pace, is_safe: Bool }
+// How a cell is drawn if its run settles.
+pub data Shade { pace: Pace, safety: Safety }
 
 // A cell is shaded just when its run settles, and by the quickest pace whose time it meets. It's
-// safe just when its run is.
+// safe or scalded just as its run is.
 spec fn is_shaded_for(cell: Shade?, run: Run) -> Bool {
   shade = cell else return not settles(run)
-  settles(run) and shade.is_safe == is_safe(run) and every step: Step {
+  settles(run) and shade.safety.is_true_of(run) and every step: Step {
     if settles_at(run, step) {
       every other: Pace {
         (step <= other.within_seconds * steps_per_second)
@@ -75,7 +75,7 @@ fn shade(settings: Settings, column: Column, row: Row) -> Shade? {
 
   cell = at_cell(settings, column, row)
   run = steer(cell.rig, cell.tuning).run
-  Shade { pace: try pace(judge(run)), is_safe: safety(run) == :safe }
+  Shade { pace: try pace(judge(run)), safety: safety(run) }
 }
 
 // One shade for each row, from the bottom up.
@@ -127,13 +127,13 @@ pub fn Survey.tally(self, settings: Settings) -> Tally? {
   claim (result is not none) == (@fresh(settings) == column_count)
   claim if result is some(tally) {
     tally.settled == @columns.sum(cells => cells.size - cells.count_of(none))
-      and tally.safe == @columns.sum(cells => cells.count(cell => cell is some(it) and it.is_safe))
+      and tally.safe == @columns.sum(cells => cells.count(cell => cell is some(it) and it.safety == :safe))
   }
 
   if @fresh(settings) < column_count { return none }
   Tally {
     settled: @columns.sum(cells => cells.count(cell => cell is not none)),
-    safe: @columns.sum(cells => cells.count(cell => cell?.is_safe == true)),
+    safe: @columns.sum(cells => cells.count(cell => cell?.safety == :safe)),
   }
 }
 

@@ -10,6 +10,8 @@ const columns_per_frame = 3
 pub view MapView(edit settings: Settings) {
   var survey = Survey()
   var is_button_down = false
+
+  // The cells don't depend on the two gains, so dragging the ring doesn't redo them.
   live conditions = map.conditions(@settings)
 
   // The columns from this one on are left from earlier settings, and are drawn in gray.
@@ -102,16 +104,8 @@ view Column(index: Int, shades: List<Shade?>, is_stale: Bool) {
     for row, cell in shades key row {
       if cell is some(shade) {
         top = row_count - 1 - row
-        <rect
-          class="{shade.pace.name}"
-          class.safe={shade.is_safe}
-          class.scalded={not shade.is_safe}
-          x={index}
-          y={top}
-          width="1"
-          height="1"
-        />
-        if not shade.is_safe {
+        <rect class="{shade.pace.name} {shade.safety.name}" x={index} y={top} width="1" height="1"/>
+        if shade.safety == :scalded {
           <line class="slash" x1={index} y1={top + 1} x2={index + 1} y2={top}/>
         }
       }

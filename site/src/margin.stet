@@ -1,5 +1,5 @@
 // How far a tuning can be turned up or down, and stay safe.
-import ./controller { Strength, Tuning, steer, strongest, weakest }
+import ./controller { Strength, Tuning, steer, strongest, unit_strength, weakest }
 import ./knobs { Settings }
 import ./run { Run }
 import ./units { degree }
@@ -9,6 +9,13 @@ import ./words
 // The run that a figure would show at this strength, with nothing else changed.
 spec fn run_at(settings: Settings, strength: Strength) -> Run {
   steer(settings.rig, Tuning { ..settings.tuning, strength }).run
+}
+
+// What the margin's cells depend on, which is every setting but the strength.
+pub fn conditions(settings: Settings) -> Settings {
+  claim every strength: Strength { run_at(result, strength) == run_at(settings, strength) }
+
+  Settings { ..settings, tuning: Tuning { ..settings.tuning, strength: unit_strength } }
 }
 
 pub data Cell { key strength: Strength, safety: Safety }

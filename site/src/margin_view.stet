@@ -1,20 +1,15 @@
 // A strip under the strength's slider, which shows what each of its notches would give.
-import ./controller { Strength, Tuning, unit_strength }
 import ./knobs { Settings }
 import ./margin { Margin }
 import ./safety_key { SafetyKey }
 import ./words
 
-pub view MarginView(settings: Settings, on.choose: Strength) {
-  live hers = settings.tuning.strength
+pub view MarginView(edit settings: Settings) {
+  live hers = @settings.tuning.strength
 
   // The cells don't depend on her strength, so dragging its slider doesn't redo them. Any other
   // change redoes them all at once, so none is ever left from earlier settings.
-  live conditions = Settings {
-    ..settings,
-    tuning: Tuning { ..settings.tuning, strength: unit_strength },
-  }
-
+  live conditions = margin.conditions(@settings)
   live strip = Margin(@conditions)
 
   <div class="margin" role="group" aria-label="What each strength gives">
@@ -26,7 +21,7 @@ pub view MarginView(settings: Settings, on.choose: Strength) {
           tabindex="-1"
           aria-pressed={cell.strength == @hers}
           aria-label="{words.times(cell.strength)}: {cell.safety.label}"
-          on.click={on.choose(cell.strength)}
+          on.click={@settings.set(:strength, cell.strength)}
         >
           <span class="swatch {cell.safety.name}"></span>
         </button>
