@@ -13,16 +13,16 @@ view Page() {
       </p>
     </header>
     <HandFigure/>
-    <essay.Delay/>
-    <essay.Present/>
-    <essay.Accumulated/>
-    <essay.Rate/>
-    <essay.Pipe/>
-    <essay.Strength/>
-    <essay.Limits/>
-    <essay.Cap/>
-    <essay.Workshop/>
-    <essay.Ending/>
+    <essay.DelayChapter/>
+    <essay.PresentChapter/>
+    <essay.AccumulatedChapter/>
+    <essay.RateChapter/>
+    <essay.PipeChapter/>
+    <essay.StrengthChapter/>
+    <essay.LimitsChapter/>
+    <essay.CapChapter/>
+    <essay.WorkshopChapter/>
+    <essay.EndingChapter/>
   </main>
   <tooltips.Tooltips/>
 }

@@ -66,9 +66,9 @@ pub fn outline(history: [Terms], term: Term, side: Side) -> Text {
 
 // The valve's chart always has room beyond its travel, so that it holds still for most runs.
 const usual_scale = Scale { low: -6500, high: 15_000 }
-const margin = 1000
+const padding = 1000
 
-// A scale for the valve's chart. A band that was cut off would look as if it had a cap.
+// A scale for the valve's chart. A band that was clipped would look as if it had a cap.
 pub fn scale(history: [Terms]) -> Scale {
   claim never panics
   claim result.low < 0 and result.high > 10_000
@@ -81,8 +81,8 @@ pub fn scale(history: [Terms]) -> Scale {
   lowest = history.map(terms => edges(terms, :rate, :closing).outer).min() else 0
   highest = history.map(terms => edges(terms, :rate, :opening).outer).max() else 0
   Scale {
-    low: min(usual_scale.low, hundredths_open(lowest) - margin),
-    high: max(usual_scale.high, hundredths_open(highest) + margin),
+    low: min(usual_scale.low, hundredths_open(lowest) - padding),
+    high: max(usual_scale.high, hundredths_open(highest) + padding),
   }
 }
 

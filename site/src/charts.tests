@@ -109,8 +109,8 @@ test "the charts have room for the hottest water and the widest valve" {
   }
 }
 
-// Whatever is cut off at a chart's edge looks as if it had stopped there.
-fn expect_nothing_cut_off(tab: BrowserTab, lesson: Lesson) {
+// Whatever is clipped at a chart's edge looks as if it had stopped there.
+fn expect_nothing_clipped(tab: BrowserTab, lesson: Lesson) {
   for chart in ["#{lesson.id} .temperature", "#{lesson.id} .valve"] {
     (low, high) = range_shown(tab, chart)
     for i in 1..=tab.count(css("{chart} path")) {
@@ -126,13 +126,13 @@ test "every line and band fits its chart, in each experiment and at each end of 
   tab = open_tab("/")
   for experiment in lesson.experiments {
     choose(tab, lesson.id, experiment.label)
-    expect_nothing_cut_off(tab, lesson)
+    expect_nothing_clipped(tab, lesson)
   }
 
   for knob in lesson.knobs.filter(knob => not knob.is_switch()) {
     for position in [knob.low, knob.high] {
       slide(tab, lesson.id, knob.label, position)
-      expect_nothing_cut_off(tab, lesson)
+      expect_nothing_clipped(tab, lesson)
     }
   }
 }
@@ -163,7 +163,7 @@ test "on a small phone, the strongest controller's bands and labels fit" {
 
   slide(tab, "workshop", "Valve opens at most", widest)
   if boiler_sags { flip(tab, "workshop", "Boiler sags at 25 s") }
-  expect_nothing_cut_off(tab, lessons.workshop)
+  expect_nothing_clipped(tab, lessons.workshop)
   labels = tab.bounding_boxes(css("#workshop .valve .tick"))
   expect every i in 1..labels.size { labels[i - 1].y - labels[i].y >= 14.0 }
   expect labels.all(label => label.x > tab.bounding_box(css("#workshop")).x + 1.0)

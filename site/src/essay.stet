@@ -11,7 +11,7 @@ view Chapter(kicker: Str, title: Str, children: view()) {
   </section>
 }
 
-pub view Delay() {
+pub view DelayChapter() {
   <Chapter kicker="The trouble" title="You are always answering old news">
     <p>
       "If you scalded yourself, you did what nearly everyone does. The water was cold, so you "
@@ -41,7 +41,7 @@ pub view Delay() {
   </Chapter>
 }
 
-pub view Present() {
+pub view PresentChapter() {
   <Chapter kicker="The first term" title="Answer the present error">
     <p>
       "The "<em>"error"</em>" is how far the sensor is below 38°C. The simplest controller opens "
@@ -63,7 +63,7 @@ pub view Present() {
   </p>
 }
 
-pub view Accumulated() {
+pub view AccumulatedChapter() {
   <Chapter kicker="The second term" title="Remember the error so far">
     <p>
       "You wouldn't stand under a cold shower forever. The longer it went on, the further you'd "
@@ -87,7 +87,7 @@ pub view Accumulated() {
   </p>
 }
 
-pub view Rate() {
+pub view RateChapter() {
   <Chapter kicker="The third term" title="See where it's heading">
     <p>
       "A driver brakes before the stop line, and not at it. If the temperature is racing upward, "
@@ -109,7 +109,7 @@ pub view Rate() {
   </p>
 }
 
-pub view Pipe() {
+pub view PipeChapter() {
   <Chapter kicker="The first surprise" title="Now lengthen the pipe">
     <p>
       "The controller is tuned, and everyone goes home. A year later somebody moves the shower down "
@@ -127,7 +127,7 @@ pub view Pipe() {
   </p>
 }
 
-pub view Strength() {
+pub view StrengthChapter() {
   <Chapter kicker="The temptation" title="Go on, turn it up">
     <p>
       "Here is one knob for the whole controller. Its "<em>"strength"</em>" multiplies all three "
@@ -148,7 +148,7 @@ pub view Strength() {
   </p>
 }
 
-pub view Limits() {
+pub view LimitsChapter() {
   <Chapter kicker="The second surprise" title="A real valve can't keep up">
     <p>
       "Go back to the three second pipe, and the controller as it was tuned. So far the valve has "
@@ -168,7 +168,7 @@ pub view Limits() {
   </p>
 }
 
-pub view Cap() {
+pub view CapChapter() {
   <Chapter kicker="The cure" title="Put a cap on its memory">
     <p>
       "If the total does harm beyond some point, don't let it get there. Here is the slow valve "
@@ -183,7 +183,7 @@ pub view Cap() {
   </p>
 }
 
-pub view Workshop() {
+pub view WorkshopChapter() {
   <Chapter kicker="Your turn" title="Find the island">
     <p>
       "Here is every knob at once, and a map. Each square on it is a whole minute's run, with a "
@@ -206,7 +206,7 @@ pub view Workshop() {
   <Figure lesson={lessons.workshop}/>
 }
 
-pub view Ending() {
+pub view EndingChapter() {
   <Chapter kicker="To take back to the plant" title="Before you turn it up">
     <ul>
       <li>

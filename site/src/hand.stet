@@ -14,13 +14,13 @@ import ./words
 
 const step_ms = 1000.0 / F64(steps_per_second)
 
-pub table Pipe | delay: Delay | in_words: Str {
-  short        | 5            | "half a second"
-  usual        | 30           | "three seconds"
-  long         | 70           | "seven seconds"
+pub table PipeLength | delay: Delay | in_words: Str {
+  short              | 5            | "half a second"
+  usual              | 30           | "three seconds"
+  long               | 70           | "seven seconds"
 }
 
-pub var chosen_pipe = Pipe.usual
+pub var chosen_pipe = PipeLength.usual
 var run = Run(Rig { delay: @chosen_pipe.delay })
 
 // Where the reader is holding the valve, in percent.
@@ -66,7 +66,7 @@ fn let_go() {
   @is_flowing = false
 }
 
-fn start_over(choice: Pipe) {
+fn start_over(choice: PipeLength) {
   @chosen_pipe = choice
   @run = Run(Rig { delay: choice.delay })
   @handle = 0
@@ -91,7 +91,7 @@ pub view HandFigure() {
         />
       </label>
       <Buttons/>
-      <PipeChoice/>
+      <PipeChoices/>
       <Attempts/>
     </div>
     <div class="display">
@@ -132,10 +132,10 @@ view Buttons() {
   </div>
 }
 
-view PipeChoice() {
+view PipeChoices() {
   <div class="choices" role="group" aria-label="Start over with another pipe">
     <span class="eyebrow">"Start over with another pipe"</span>
-    for choice in Pipe.all {
+    for choice in PipeLength.all {
       <button
         class="small"
         aria-pressed={choice == @chosen_pipe}

@@ -1,4 +1,4 @@
-// The sliders that a figure can offer, and what each one sets.
+// The knobs that a figure can offer, and what each one sets. Each is a slider or a switch.
 import ./controller { Tuning, strongest, unit_gain, weakest }
 import ./rig { Rig }
 import ./units { percent, steps_per_second }
@@ -24,7 +24,7 @@ pub table Knob | label: Str            | low: Int | high: Int | step: Int {
 
 pub fn Knob.is_switch(self) -> Bool { self is :sag | :cut_off }
 
-// Where a knob's slider stands.
+// A knob's position. A switch is off at 0, and on at 1.
 pub fn Settings.get(self, knob: Knob) -> Int {
   match knob {
     :present => @tuning.present
