@@ -13,6 +13,10 @@
   --cold: light-dark(#2069c4, #6fb1ff);
   /* The room to the left of a chart, for its scale, and for the play button below that. */
   --gutter: 2.6rem;
+  /* The room to the right of a chart. The map, the scrubber and the time slider end there too. */
+  --end-gutter: 0.75rem;
+  /* The width of a slider's thumb, whose middle stops half of this short of each end. */
+  --thumb: 1.125rem;
 }
 
 html, body { background: var(--paper); }
@@ -81,8 +85,8 @@ strong.scald { color: var(--scald); }
 [type="range"]::-moz-range-track, [type="range"]::-moz-range-progress { background: none; }
 
 [type="range"]::-webkit-slider-thumb {
-  width: var(--thumb, 1.125rem);
-  height: var(--thumb, 1.125rem);
+  width: var(--thumb);
+  height: var(--thumb);
   margin: 0;
   appearance: none;
   border: 3px solid;
@@ -93,8 +97,8 @@ strong.scald { color: var(--scald); }
 
 [type="range"]::-moz-range-thumb {
   box-sizing: border-box;
-  width: var(--thumb, 1.125rem);
-  height: var(--thumb, 1.125rem);
+  width: var(--thumb);
+  height: var(--thumb);
   border: 3px solid;
   border-radius: 50%;
   background: var(--card);

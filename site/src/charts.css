@@ -1,4 +1,4 @@
-.chart, .time-axis { margin-inline: var(--gutter) 0.75rem; }
+.chart, .time-axis { margin-inline: var(--gutter) var(--end-gutter); }
 .chart { font-size: 0.75rem; color: var(--muted-foreground); }
 
 /* A title never wraps, or a key that appeared would push a slider out from under a finger. */
@@ -72,13 +72,16 @@ span.sag { position: absolute; inset-block: 0; padding: 0.15rem 0.3rem; border-i
 .time-axis { position: relative; height: 1.4rem; font-size: 0.75rem; color: var(--muted-foreground); }
 .time-axis span { position: absolute; top: 0.2rem; translate: -50% 0; white-space: nowrap; }
 
+/* The longest title, with the key "without the accumulated term", is 16.4rem wide. A phone has 6rem
+   around it, in --gutter, --end-gutter and the edges of the page and the figure. On a screen that's
+   narrower than their sum, titles move into the gutter. A media query can't read those variables. */
 @media (max-width: 22.4rem) {
   .title { gap: 0.4rem; margin-inline-start: calc(-1 * var(--gutter)); }
 }
 
 /* With a cut-off, the valve's chart can have four keys at once. */
 @media (max-width: 28rem) {
-  .title.crowded { gap: 0.35rem; margin-inline-end: -0.75rem; }
+  .title.crowded { gap: 0.35rem; margin-inline-end: calc(-1 * var(--end-gutter)); }
   .crowded .key::before { width: 0.7rem; margin-inline-end: 0.2rem; }
 }
 

@@ -1,7 +1,7 @@
 .map {
   display: grid;
   grid-template: "heading heading" auto "upright field" var(--map-height, 10.5rem) ". level" auto / var(--gutter) minmax(0, 1fr);
-  margin-inline-end: 0.75rem;
+  margin-inline-end: var(--end-gutter);
   color: var(--muted-foreground);
   font-size: 0.75rem;
 }

@@ -1,7 +1,8 @@
 .margin { grid-column: 1 / -1; margin-bottom: 0.4rem; }
 
-/* Each cell is centered under its notch. The thumb is 1.125rem wide, and makes 28 moves. */
-.cells { display: flex; height: 2rem; margin-inline: calc(0.5625rem - (100% - 1.125rem) / 56); }
+/* Each cell is centered under its notch. The thumb makes 28 moves, and a cell is one move wide.
+   So the strip reaches half a move past the middle of the thumb at each end. */
+.cells { display: flex; height: 2rem; margin-inline: calc(var(--thumb) / 2 - (100% - var(--thumb)) / 28 / 2); }
 .cells button { display: flex; flex: 1; min-width: 0; height: 100%; min-height: 0; padding: 0.35rem 0.5px; border-radius: 0; }
 
 .swatch { flex: 1; align-self: stretch; }
