@@ -36,14 +36,13 @@ view Pipe(run: Run, now: Int) {
 
   <path class="casing" d={@route}/>
   for age in 0..run.rig.delay {
-    shade = color(run.water(now - age))
     <path
       class="water parcel"
       d={@route}
       pathLength={run.rig.delay}
       stroke-dasharray="1.5 200"
       stroke-dashoffset={-age}
-      stroke="rgb({shade.red} {shade.green} {shade.blue})"
+      stroke="{color(run.water(now - age))}"
     />
   }
 }
@@ -70,34 +69,23 @@ view Arc(share: Opening, ...circle) {
 }
 
 view Supply(route: Str, water: Temperature) {
-  shade = color(water)
-
   <path class="casing" d={route}/>
-  <path class="water" d={route} stroke="rgb({shade.red} {shade.green} {shade.blue})"/>
+  <path class="water" d={route} stroke="{color(water)}"/>
 }
 
 // The spray is the water that has just arrived, and the head is what the sensor reads.
 view ShowerHead(water: Temperature, reading: Temperature, now: Int) {
   spray = color(water)
-  head = color(reading)
 
   <Supply route="M689 58Q704 58 704 42V34Q704 14 722 14Q740 14 740 32" water={water}/>
   <g transform="translate(740 56)">
     for jet in -2..=2 {
       <g stroke-dashoffset={jet * jet * 4 - now * 5}>
         <path class="jet edge" d="M{jet * 9} 2L{jet * 16} 64"/>
-        <path
-          class="jet"
-          d="M{jet * 9} 2L{jet * 16} 64"
-          stroke="rgb({spray.red} {spray.green} {spray.blue})"
-        />
+        <path class="jet" d="M{jet * 9} 2L{jet * 16} 64" stroke="{spray}"/>
       </g>
     }
-    <path
-      class="head"
-      d="M-26 0A26 26 0 0 1 26 0Z"
-      fill="rgb({head.red} {head.green} {head.blue})"
-    />
+    <path class="head" d="M-26 0A26 26 0 0 1 26 0Z" fill="{color(reading)}"/>
     <circle class="sensor" class.in-band={is_in_band(reading)} cy="-11" r="6"/>
   </g>
 }

@@ -1,7 +1,13 @@
+import colors { rgb }
 import test_tabs { css, open_tab, wait }
 import ./helpers { choose, drawn, hold, slide }
 
 with test_tabs
+
+// The colors of water at 15, 38 and 65 degrees, as the page writes them: #rrggbbaa.
+const cold = "{rgb(36, 112, 214)}ff"
+const pale = "{rgb(250, 236, 208)}ff"
+const hot = "{rgb(208, 38, 32)}ff"
 
 test "hot water fills the pipe one parcel a step, while the sensor knows nothing" {
   tab = open_tab("/")
@@ -9,9 +15,9 @@ test "hot water fills the pipe one parcel a step, while the sensor knows nothing
   wait(2s)
   steps = drawn(tab, "#hand .reading").size
   expect tab.count(css("#hand .parcel")) == 30
-  expect tab.count(css("#hand .parcel[stroke='rgb(208 38 32)']")) == steps
-  expect tab.attribute(css("#hand .parcel[stroke-dashoffset='0']"), "stroke") == "rgb(208 38 32)"
-  expect tab.count(css("#hand .jet[stroke='rgb(36 112 214)']")) == 5
+  expect tab.count(css("#hand .parcel[stroke='{hot}']")) == steps
+  expect tab.attribute(css("#hand .parcel[stroke-dashoffset='0']"), "stroke") == hot
+  expect tab.count(css("#hand .jet[stroke='{cold}']")) == 5
   expect tab.texts(css("#hand dd")) == ["100% open", "3.0 s = 30 steps", "15.0°C"]
   expect tab.attribute(css("#hand .needle"), "transform") == "rotate(270)"
 }
@@ -20,8 +26,8 @@ test "water at 38 degrees is pale, all along the pipe and in the spray" {
   tab = open_tab("/")
   tab.click("7.0 s")
   hold(tab, 46)
-  expect tab.count(css("#hand .parcel[stroke='rgb(250 236 208)']")) == 70
-  expect tab.count(css("#hand .jet[stroke='rgb(250 236 208)']")) == 5
+  expect tab.count(css("#hand .parcel[stroke='{pale}']")) == 70
+  expect tab.count(css("#hand .jet[stroke='{pale}']")) == 5
 }
 
 test "the spray turns hot in the very step that the sensor first stirs" {
@@ -30,7 +36,7 @@ test "the spray turns hot in the very step that the sensor first stirs" {
   wait(2500ms)
   for _ in 0..20 {
     wait(50ms)
-    is_spray_hot = tab.count(css("#hand .jet[stroke='rgb(208 38 32)']")) == 5
+    is_spray_hot = tab.count(css("#hand .jet[stroke='{hot}']")) == 5
     expect is_spray_hot == (tab.texts(css("#hand dd"))[2] != "15.0°C")
     expect is_spray_hot == (drawn(tab, "#hand .reading").size > 30)
   }
@@ -51,11 +57,10 @@ test "at any length of pipe, the spray, the parcels and the shading agree on wha
   delay = each(10, 45, 80)
   tab = open_tab("/")
   slide(tab, "pipe", "Time in the pipe", delay)
-  cold = "[stroke='rgb(36 112 214)']"
   for now in [delay - 2, delay - 1, delay, delay + 7] {
     slide(tab, "pipe", "Time", now)
-    expect tab.count(css("#pipe .parcel{cold}")) == if now == delay - 2 { 1 } else { 0 }
-    expect tab.count(css("#pipe .jet{cold}")) == if now < delay { 5 } else { 0 }
+    expect tab.count(css("#pipe .parcel[stroke='{cold}']")) == if now == delay - 2 { 1 } else { 0 }
+    expect tab.count(css("#pipe .jet[stroke='{cold}']")) == if now < delay { 5 } else { 0 }
     expect tab.attribute(css("#pipe rect.in-pipe"), "x") == if now > delay { "7" } else { "0" }
     expect tab.attribute(css("#pipe rect.in-pipe"), "width") == "{min(now, delay)}"
   }
@@ -73,7 +78,7 @@ test "the sensor turns green in the step that it enters the band" {
 test "the hot supply cools in the step that the boiler sags" {
   tab = open_tab("/")
   choose(tab, "cap", "Bad day")
-  hottest = css("#cap .water[stroke='rgb(208 38 32)']:not(.parcel)")
+  hottest = css("#cap .water[stroke='{hot}']:not(.parcel)")
   slide(tab, "cap", "Time", 249)
   expect tab.count(hottest) == 1
   slide(tab, "cap", "Time", 250)

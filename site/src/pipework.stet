@@ -1,4 +1,5 @@
 // The shape of the pipe in the picture, and the color of the water in it.
+import colors { Color, rgb }
 import ./rig { Delay }
 import ./units { Temperature, cold_supply, degree, hot_supply }
 
@@ -48,31 +49,32 @@ fn Point.toward(self, other: Point, distance: F64) -> Point {
 
 fn Point.text(self) -> Text { "{@x.to_fixed(1)} {@y.to_fixed(1)}" }
 
-pub data Color { red: Int, green: Int, blue: Int }
-
 // Water is blue when it's cold, pale at the target and red when it's hot.
 const shades: List<(Int, Color)> = [
-  (cold_supply, Color { red: 36, green: 112, blue: 214 }),
-  (30 * degree, Color { red: 133, green: 196, blue: 240 }),
-  (38 * degree, Color { red: 250, green: 236, blue: 208 }),
-  (46 * degree, Color { red: 247, green: 152, blue: 88 }),
-  (hot_supply, Color { red: 208, green: 38, blue: 32 }),
+  (cold_supply, rgb(36, 112, 214)),
+  (30 * degree, rgb(133, 196, 240)),
+  (38 * degree, rgb(250, 236, 208)),
+  (46 * degree, rgb(247, 152, 88)),
+  (hot_supply, rgb(208, 38, 32)),
 ]
 
 pub fn color(water: Temperature) -> Color {
   above = shades[1..].partition_point(shade => shade.0 < water) + 1
   (low, from) = shades[above - 1]
   (high, to) = shades[above]
-  Color {
-    red: from.red + (to.red - from.red) * (water - low) / (high - low),
-    green: from.green + (to.green - from.green) * (water - low) / (high - low),
-    blue: from.blue + (to.blue - from.blue) * (water - low) / (high - low),
-  }
+  (part, whole) = (water - low, high - low)
+  rgb(
+    blend(from.red(), to.red(), part, whole),
+    blend(from.green(), to.green(), part, whole),
+    blend(from.blue(), to.blue(), part, whole),
+  )
 }
 
-expect color(cold_supply) == Color { red: 36, green: 112, blue: 214 }
-expect color(42 * degree) == Color { red: 249, green: 194, blue: 148 }
-expect color(hot_supply) == Color { red: 208, green: 38, blue: 32 }
+fn blend(from: Int, to: Int, part: Int, whole: Int) -> u8 { u8(from + (to - from) * part / whole) }
+
+expect color(cold_supply) == rgb(36, 112, 214)
+expect color(42 * degree) == rgb(249, 194, 148)
+expect color(hot_supply) == rgb(208, 38, 32)
 
 test "every pipe runs from the valve to the shower head" (delay: Delay) {
   path = route(delay)
