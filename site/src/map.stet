@@ -127,7 +127,8 @@ pub fn Survey.tally(self, settings: Settings) -> Tally? {
   claim (result is not none) == (@fresh(settings) == column_count)
   claim if result is some(tally) {
     tally.settled == @columns.sum(cells => cells.size - cells.count_of(none))
-      and tally.safe == @columns.sum(cells => cells.count(cell => cell is some(it) and it.safety == :safe))
+      and tally.safe
+        == @columns.sum(cells => cells.count(cell => cell is some(it) and it.safety == :safe))
   }
 
   if @fresh(settings) < column_count { return none }
