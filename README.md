@@ -173,10 +173,10 @@ Touch and the contrast themes are emulated, and no real phone or Windows machine
 
 ## What isn't checked
 
-The first figure's valve moves as soon as it's touched, and doesn't scroll the page. The map's
-squares from earlier settings stay in gray while it's redone, so that none passes for safe. The
-steps that are cut off are blue with an outline. Nothing checks those three, or the style sheets'
-other colors.
+The first figure's valve moves as soon as it's touched, and doesn't scroll the page, but no test
+puts a finger on it. Nor does any test read the style sheets' other colors. Two of those matter:
+the map's squares from earlier settings stay in gray while it's redone, so that none passes for
+safe, and the steps that are cut off are blue with an outline.
 
 ## What the verdicts miss
 
